@@ -1,7 +1,7 @@
 # Notes
 
 ## Open questions about the spec
-- **Which addresses are equivalent?** The spec says that only listed tracking parameters are ignored, so nothing else that a site could tell apart is. `http` and `https`, `www.`, a trailing slash, a fragment and the order of parameters all make a different address.
+- **Which addresses are equivalent?** The spec says that only listed tracking parameters are ignored, so beyond those only spelling is, such as the case of a host or an escape. `http` and `https`, `www.`, a trailing slash, a fragment and the order of parameters all make a different address.
 - **Who lists the tracking parameters?** The spec has no list, so the program has a fixed one, which README.md gives.
 - **What are "largely the same links", "most specific" and "most useful"?** The spec doesn't say. README.md gives the rules that were chosen.
 

@@ -1,0 +1,101 @@
+// Decides which addresses lead to the same page.
+import url
+
+pub type Address {
+  pub readonly written: Text,     // The address as an export has it.
+  pub readonly key: Text,         // Two addresses are equivalent if their keys are equal.
+  pub readonly is_tracked: Bool,  // Whether it has a tracking parameter.
+}
+
+// README.md lists these too.
+const tracking_names: List<Text> = [
+  "utm_source", "utm_medium", "utm_campaign", "utm_term", "utm_content", "utm_id",
+  "gclid", "dclid", "gbraid", "wbraid", "fbclid", "igshid", "msclkid", "twclid", "yclid",
+  "mc_cid", "mc_eid", "_hsenc", "_hsmi", "mkt_tok",
+]
+
+table WebScheme | default_port: Str {
+  http          | ":80"
+  https         | ":443"
+}
+
+pub fn Address.new(written: Str) -> Address {
+  (scheme_name, after_scheme) = written.cut_text("://")
+  if WebScheme.from_name(scheme_name.lower_ascii()) is some(scheme) and after_scheme is some(rest) {
+    return web_address(written, scheme, rest)
+  }
+
+  // In a bookmarklet or a file's name, "?" and "%" may mean anything, so these have to match
+  // exactly.
+  Address { written, key: written, is_tracked: false }
+}
+
+fn web_address(written: Str, scheme: WebScheme, after_scheme: Str) -> Address {
+  (page, fragment) = after_scheme.cut('#')
+  (location, query) = page.cut('?')
+  (authority, path) = location.cut('/')
+
+  var key = "{scheme.name}://{normalize_authority(authority, scheme)}", is_tracked = false
+  key.add(url.remove_dot_segments(normalize_escapes("/{path else ""}")))
+  if query is some(text) {
+    parameters = text.split('&').map(parameter => normalize_escapes(parameter))
+    kept = without_tracking(parameters)
+    is_tracked = kept.size < parameters.size
+    if not kept.is_empty() { key.add("?{kept.join("&")}") }
+  }
+
+  if fragment is some(text) { key.add("#{normalize_escapes(text)}") }
+
+  Address { written, key, is_tracked }
+}
+
+// The host's case doesn't matter, but that of a user's name or password does.
+fn normalize_authority(authority: Str, scheme: WebScheme) -> Text {
+  trimmed = authority.strip_suffix(scheme.default_port) else authority
+  (user, some(host)) = trimmed.cut_last('@') else return trimmed.lower_ascii()
+  "{user}@{host.lower_ascii()}"
+}
+
+fn without_tracking(parameters: [Text]) -> List<Text> {
+  parameters.filter(parameter => not is_tracking(parameter))
+}
+
+fn is_tracking(parameter: Str) -> Bool {
+  (name, value) = parameter.cut('=')
+
+  // Some sites separate parameters with semicolons, so such a value may hide one that matters.
+  tracking_names.any(listed => listed == name) and not (value else "").has(';')
+}
+
+// Gives each byte one spelling, where its escaped and plain forms mean the same (RFC 3986, 6.2.2).
+fn normalize_escapes(text: Str) -> Text {
+  var normal = "", at = 0
+  while at < text.size {
+    if escaped_byte(text, at) is some(byte) {
+      if is_unreserved(byte) { normal.push_char(Char(byte)) } else { normal.add(escape(byte)) }
+      at += 3
+    } else {
+      byte = text[at]
+      if needs_escape(byte) { normal.add(escape(byte)) } else { normal.push_char(Char(byte)) }
+      at += 1
+    }
+  }
+
+  normal
+}
+
+fn escaped_byte(text: Str, at: Size) -> u8? {
+  if text.get(at) != '%' { return none }
+  digits = try text.bytes.slice(at + 1, at + 3)
+  u8.of(try digits.parse_digits(16))
+}
+
+fn escape(byte: u8) -> Text { "%{Int(byte).hex(2).upper_ascii()}" }
+
+fn is_unreserved(byte: u8) -> Bool {
+  byte.is_letter() or byte.is_digit() or byte is '-' | '.' | '_' | '~'
+}
+
+// Browsers escape most of these before they send them. A stray "%" is escaped so that it can't form
+// an escape with what follows it.
+fn needs_escape(byte: u8) -> Bool { byte > '~' or byte is ' ' | '"' | '<' | '>' | '%' }

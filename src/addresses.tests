@@ -1,0 +1,68 @@
+fn are_equivalent(first: Str, second: Str) -> Bool { Address(first).key == Address(second).key }
+
+test "spellings of one address are equivalent" {
+  (first, second) = each(
+    ("HTTPS://Example.COM/a", "https://example.com/a"),
+    ("https://example.com", "https://example.com/"),
+    ("https://example.com?a=1", "https://example.com/?a=1"),
+    ("https://example.com:443/", "https://example.com/"),
+    ("http://[::1]:80/", "http://[::1]/"),
+    ("http://x.org/a/./b/../c", "http://x.org/a/c"),
+    ("http://x.org/%7eann/%2f", "http://x.org/~ann/%2F"),
+    ("http://x.org/café au lait", "http://x.org/caf%c3%a9%20au%20lait"),
+    ("http://x.org/?utm_source=mail", "http://x.org/"),
+    ("http://x.org/?gclid&a=1&fbclid=2&b=3#top", "http://x.org/?a=1&b=3#top"),
+  )
+  expect are_equivalent(first, second)
+}
+
+test "addresses that a site could tell apart stay distinct" {
+  (first, second) = each(
+    ("http://x.org/", "https://x.org/"),
+    ("http://www.x.org/", "http://x.org/"),
+    ("http://x.org:443/", "http://x.org/"),
+    ("http://x.org:8080/", "http://x.org:80/"),
+    ("http://Ann@x.org/", "http://ann@x.org/"),
+    ("http://x.org/a", "http://x.org/A"),
+    ("http://x.org/a", "http://x.org/a/"),
+    ("http://x.org/a//b", "http://x.org/a/b"),
+    ("http://x.org/a%2Fb", "http://x.org/a/b"),
+    ("http://x.org/%2541", "http://x.org/%41"),
+    ("http://x.org/%%32%46", "http://x.org/%2F"),
+    ("http://x.org/#/inbox", "http://x.org/#/sent"),
+    ("http://x.org/#a?utm_source=1", "http://x.org/#a"),
+    ("http://x.org/?a=1&b=2", "http://x.org/?b=2&a=1"),
+    ("http://x.org/?ref=1", "http://x.org/"),
+    ("http://x.org/?utm_other=1", "http://x.org/"),
+    ("http://x.org/?gclid2=1", "http://x.org/"),
+    ("http://x.org/?GCLID=1", "http://x.org/"),
+    ("http://x.org/?q=gclid", "http://x.org/"),
+    ("http://x.org/?q=1%26gclid=2", "http://x.org/?q=1"),
+    ("http://x.org/?gclid=1;page=2", "http://x.org/"),
+    ("javascript:go('http://x.org/?gclid=1')", "javascript:go('http://x.org/')"),
+    ("file:///a?gclid=1", "file:///a"),
+  )
+  expect not are_equivalent(first, second)
+}
+
+table Parameter | text: Str      | is_listed: Bool {
+  source        | "utm_source=a" | true
+  click         | "fbclid"       | true
+  page          | "page=2"       | false
+  lookalike     | "xgclid=1"     | false
+  as_value      | "q=utm_id"     | false
+}
+
+test "a query loses its listed parameters, and keeps the rest in order" (query: List<Parameter>) {
+  if query.is_empty() { return }
+  address = Address("http://x.org/?{query.map(each => each.text).join("&")}")
+  kept = query.filter(each => not each.is_listed).map(each => each.text).join("&")
+  expect address.key == if kept == "" { "http://x.org/" } else { "http://x.org/?{kept}" }
+  expect address.is_tracked == query.any(each => each.is_listed)
+}
+
+test "any address is kept as written, and is equivalent to its own key" (rest: Text) {
+  address = Address("http://x.org/{rest}")
+  expect address.written == "http://x.org/{rest}"
+  expect are_equivalent(address.written, address.key)
+}
