@@ -1,0 +1,69 @@
+"""The Python side of tokens.stet."""
+import html
+import html.entities
+import re
+from html.parser import HTMLParser
+
+from stet import BrokenTag, Tag, Token
+
+COMPLETE_REFERENCE = re.compile(r"&(?:#[0-9]+|#[xX][0-9a-fA-F]+|([a-zA-Z][a-zA-Z0-9]*));")
+
+
+def decode_attribute(value):
+    """Decodes only whole references. Chrome doesn't escape the "&" in "?a=1&copy=2"."""
+
+    def decode(match):
+        name = match.group(1)
+        if name is None:
+            return html.unescape(match.group())
+        return html.entities.html5.get(name + ";", match.group())
+
+    return COMPLETE_REFERENCE.sub(decode, value)
+
+
+class Collector(HTMLParser):
+    def __init__(self):
+        super().__init__()
+        self.tokens = []
+
+    def broken_tag(self):
+        line, _ = self.getpos()
+        return BrokenTag(line)
+
+    def set_cdata_mode(self, *args, **kwargs):
+        """Does nothing, so that a "<script>" in a title can't hide the links that follow it."""
+
+    def handle_decl(self, decl):
+        self.tokens.append(Token.doctype(decl))
+
+    def handle_starttag(self, tag, attrs):
+        attributes = {}
+        for name, value in attrs:
+            if '"' in name:
+                raise self.broken_tag()
+            attributes.setdefault(name, decode_attribute(value or ""))
+        self.tokens.append(Token.start(Tag(tag, attributes)))
+
+    def handle_endtag(self, tag):
+        self.tokens.append(Token.end(tag))
+
+    def handle_data(self, data):
+        # The parser passes a tag that it can't read as text.
+        if re.match("<[a-zA-Z]", data):
+            raise self.broken_tag()
+        self.tokens.append(Token.text(html.unescape(data)))
+
+
+def tokenize(source):
+    collector = Collector()
+
+    # html.parser would turn "?a=1&copy=2" into "?a=1©=2". With every "&" escaped, it passes on
+    # text and values as they were written, and the collector decodes them.
+    collector.feed(source.replace("&", "&amp;"))
+
+    # The parser holds back a tag or a comment that never ends.
+    if collector.rawdata.startswith("<"):
+        raise collector.broken_tag()
+
+    collector.close()
+    return collector.tokens

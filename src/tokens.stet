@@ -1,0 +1,14 @@
+// Splits HTML into tags and text with Python's html.parser. tokens.py answers the port.
+import glue
+
+// The names of tags and attributes are in lower case, and character references are decoded.
+pub data Tag { name: Text, attributes: Map<Text, Text> }
+
+pub type Token = doctype(Text) | start(Tag) | end(Text) | text(Text)
+
+// A tag that's cut off or has a stray quote. It may have swallowed a link, or a part of one.
+pub data BrokenTag { line: Int }
+
+pub port Tokenizer {
+  tokenize(source: Str) readonly -> List<Token> fails BrokenTag | glue.LibraryError
+}
