@@ -1,0 +1,140 @@
+// Rebuilds the folder tree of a bookmark export.
+//
+// The format never closes its DT, DD and P tags, and browsers disagree on where they go. So only DL
+// sets the nesting: a list belongs to the folder heading just before it, if there is one.
+import ./addresses { Address }
+import ./bookmarks { Date, Details, Entry, Item, Link }
+import ./tokens { Tag, Token, Tokenizer }
+
+pub data NotAnExport {}
+
+pub fn read_tree(source: Str) -> List<Entry> {
+  all_tokens = Tokenizer.tokenize(source)
+  if not all_tokens.any(token => marks_an_export(token)) { fail NotAnExport {} }
+
+  var builder = Builder {}
+  for token in all_tokens {
+    match token {
+      :start(tag) => builder.start_tag(tag)
+      :end(name) => builder.end_tag(name)
+      :text(text) => builder.add_text(text)
+      :doctype(_) => {}
+    }
+  }
+
+  builder.finish_item()
+  builder.entries
+}
+
+fn marks_an_export(token: Token) -> Bool {
+  match token {
+    :doctype(text) => text.lower_ascii().contains("netscape-bookmark-file")
+    :start(tag) => tag.name == "dl"
+    :end(_) | :text(_) => false
+  }
+}
+
+type Field = title | description
+
+// A folder or a link whose text is still being read.
+type Draft { address: Address?, details: Details, open_field: Field? = :title }
+
+type Builder {
+  entries: List<Entry> = [],
+  draft: Draft? = none,
+  depth: Size = 0,
+  outer_depths: List<Size> = [],  // The depth to go back to at the end of each open list.
+}
+
+fn Builder.start_tag(edit self, tag: Tag) {
+  match tag.name {
+    "h3" => {
+      @finish_item()
+      @draft = Draft { address: none, details: details_of(tag) }
+    }
+    "a" => {
+      href = tag.attributes.get("href")?.trim() else return
+      if href.is_empty() { return }
+      @finish_item()
+      @draft = Draft { address: Address(href), details: details_of(tag) }
+    }
+    "dl" => {
+      follows_heading = @draft is some(draft) and draft.address is none
+      @finish_item()
+      @outer_depths.push(@depth)
+      if follows_heading { @depth += 1 }
+    }
+    "dd" => @open_field(:description)
+    "dt" => @open_field(none)
+    "br" => @add_text("\n")
+    "hr" | "h1" => @finish_item()
+    else => {}
+  }
+}
+
+fn Builder.end_tag(edit self, name: Str) {
+  match name {
+    "a" | "h3" | "dd" => @open_field(none)
+    "dl" => {
+      @finish_item()
+      if @outer_depths.pop() is some(outer) { @depth = outer }
+    }
+    else => {}
+  }
+}
+
+fn Builder.open_field(edit self, field: Field?) {
+  if edit @draft is some(draft) { draft.open_field = field }
+}
+
+fn Builder.add_text(edit self, text: Str) {
+  edit draft = @draft else return
+  field = draft.open_field else return
+  match field {
+    :title => draft.details.title.add(text)
+    :description => draft.details.description.add(text)
+  }
+}
+
+fn Builder.finish_item(edit self) {
+  draft = @draft.take() else return
+  details = Details {
+    ..draft.details,
+    title: draft.details.title.words().list().join(" "),
+    description: draft.details.description.replace("\r", "").trim(),
+  }
+
+  item: Item = if draft.address is some(address) {
+    :link(Link { address, details })
+  } else {
+    :folder(details)
+  }
+
+  @entries.push(Entry { depth: @depth, item })
+}
+
+fn details_of(tag: Tag) -> Details {
+  Details {
+    title: "",
+    added: parse_date(tag.attributes.get("add_date") else ""),
+    attributes: tag.attributes.filter((name, _) => is_other_attribute(name)),
+  }
+}
+
+fn is_other_attribute(name: Str) -> Bool {
+  name != "href"
+    and name != "add_date"
+    and name.bytes.all(b => b is 'a'..='z' | '0'..='9' | '_' | '-')
+}
+
+// Some programs write a fraction, or count in milliseconds or microseconds.
+fn parse_date(text: Str) -> Date? {
+  (whole, _) = text.trim().cut('.')
+  var number = try whole.to_int()
+  while number > bookmarks.max_date { number /= 1000 }
+  Date.of(number)
+}
+
+expect parse_date("1600000000") == 1_600_000_000
+expect parse_date(each("1600000000123", "1600000000123456", " 1600000000.5")) == 1_600_000_000
+expect parse_date(each("", "0", "-5", "soon")) is none

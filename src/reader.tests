@@ -1,0 +1,85 @@
+import ./sketches { sketch }
+
+const firefox = """
+  <!DOCTYPE NETSCAPE-Bookmark-file-1>
+  <META HTTP-EQUIV="Content-Type" CONTENT="text/html; charset=UTF-8">
+  <TITLE>Bookmarks</TITLE>
+  <H1>Bookmarks Menu</H1>
+  <DL><p>
+      <DT><H3 ADD_DATE="10" PERSONAL_TOOLBAR_FOLDER="true">Bookmarks Toolbar</H3>
+      <DD>Shown on top
+      <DL><p>
+          <DT><A HREF=" http://x.org/?a&amp;b " ADD_DATE="20" TAGS="x,y" o'dd>  Fish &amp;
+              <b>chips</b></A> stray
+          <DD>Line one<BR>line two
+          <HR>stray
+      </DL><p>
+  </DL>
+  """
+
+test "an export's names, dates, descriptions and attributes are read" {
+  toolbar = Details {
+    title: "Bookmarks Toolbar",
+    added: 10,
+    description: "Shown on top",
+    attributes: Map.of_pairs([("personal_toolbar_folder", "true")]),
+  }
+
+  details = Details {
+    title: "Fish & chips",
+    added: 20,
+    description: "Line one\nline two",
+    attributes: Map.of_pairs([("tags", "x,y")]),
+  }
+
+  expect read_tree(firefox) == [
+    Entry { depth: 0, item: :folder(toolbar) },
+    Entry { depth: 1, item: :link(Link { address: Address("http://x.org/?a&b"), details }) },
+  ]
+}
+
+test "loose nesting is understood" {
+  (source, expected) = each(
+    ("<DL><H3>F</H3><DL><H3>G</H3><DL><A HREF=a></DL><A HREF=b></DL><A HREF=c>", "F[ G[ a ] b ] c"),
+    // Safari has no outer list.
+    ("<DT><H3>F</H3><DL><DT><A HREF=a></A></DL><DT><H3>G</H3><DL></DL>", "F[ a ] G[ ]"),
+    ("<dl><dt><h3>F</h3></dt><dd><dl><dt><a href=a></a></dt></dl></dd></dl>", "F[ a ]"),
+    ("<DL><DT><H3>No list</H3><DT><A HREF=a></A></DL>", "No_list[ ] a"),
+    ("<DL><H3>No heading</H3><DL><DL><A HREF=a></DL><A HREF=b></DL></DL>", "No_heading[ a b ]"),
+    ("<DL><DT><H3>Never closed<DL><DT><A HREF=a>A<DT><A HREF=b>B", "Never_closed[ a b ]"),
+    ("<DL></DL></DL></DL><H3>F</H3><DL><A HREF=a></DL>", "F[ a ]"),
+    ("<DL><A NAME=top></A><A HREF=''></A><A HREF=a></A></DL>", "a"),
+    ("<!DOCTYPE NETSCAPE-Bookmark-file-1>", ""),
+  )
+  expect sketch(read_tree(source)) == expected
+}
+
+test "another kind of file is refused" {
+  expect read_tree(each("", `{"roots": []}`, "<!DOCTYPE html><a href=a>A</a>")) fails NotAnExport {}
+}
+
+table Piece   | html: Str {
+  list        | "<DL>"
+  list_end    | "</DL>"
+  heading     | "<H3>"
+  heading_end | "</H3>"
+  link        | "<A HREF=a>"
+  link_end    | "</A>"
+  term        | "<DT>"
+  description | "<DD>"
+  rule        | "<HR>"
+  text        | "text"
+}
+
+test "tags in any order give a proper tree, with every link and folder" (pieces: List<Piece>) {
+  entries = read_tree("<DL>{pieces.map(piece => piece.html).join("")}")
+  expect entries.count(entry => entry.item is :link(_)) == pieces.count(piece => piece is :link)
+  expect entries.count(entry => entry.item is :folder(_))
+    == pieces.count(piece => piece is :heading)
+
+  var max_depth_here = 0
+  for entry in entries {
+    expect entry.depth <= max_depth_here
+    max_depth_here = entry.depth + Int(entry.item is :folder(_))
+  }
+}
