@@ -1,6 +1,7 @@
 // A short way to write a tree in a test. "Work[ a b ] c" is a folder with two links, and then a
 // link.
-import ./bookmarks { Entry }
+import ./addresses { Address }
+import ./bookmarks { Details, Entry, Link }
 
 pub const site = "http://x.org/"
 
@@ -20,4 +21,30 @@ pub fn sketch(entries: [Entry]) -> Text {
 
   for _ in 0..depth { words.push("]") }
   words.join(" ")
+}
+
+// The opposite of `sketch`. A link may have a date and a title, as in "a@100|Some_title".
+pub fn tree(text: Str) -> List<Entry> {
+  var entries = List<Entry>(), depth = 0
+  for word in text.words() {
+    if word == "]" {
+      depth -= 1
+    } else if word.strip_suffix("[") is some(name) {
+      entries.push(Entry { depth, item: :folder(Details { title: name.replace("_", " ") }) })
+      depth += 1
+    } else {
+      entries.push(Entry { depth, item: :link(link(word)) })
+    }
+  }
+
+  entries
+}
+
+pub fn link(word: Str) -> Link {
+  (dated, title) = word.cut('|')
+  (path, date) = dated.cut('@')
+  Link {
+    address: Address("{site}{path}"),
+    details: Details { title: (title else "").replace("_", " "), added: date?.to_int() },
+  }
 }
