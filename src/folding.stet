@@ -1,0 +1,52 @@
+// Folds the copies of a link, or of a folder, into one.
+import ./bookmarks { Date, Details, Link }
+import ./titles
+
+// The address is always one that an export has, since a site may need its exact spelling.
+pub fn fold_links(copies: [Link]) -> Link {
+  require not copies.is_empty()
+
+  cleanest = copies.first_where(link => not link.address.is_tracked) else copies[0]
+  details = fold_details(copies.map(link => link.details), titles.most_useful(copies))
+  Link { address: cleanest.address, details }
+}
+
+pub fn fold_details(copies: [Details], title: Str) -> Details {
+  Details {
+    title,
+    added: earliest_date(copies),
+    description: all_descriptions(copies),
+    attributes: all_attributes(copies),
+  }
+}
+
+fn earliest_date(copies: [Details]) -> Date? { copies.filter_map(details => details.added).min() }
+
+fn all_descriptions(copies: [Details]) -> Text {
+  var joined = "\n"
+  for details in copies {
+    if details.description.is_empty() or joined.contains("\n{details.description}\n") { continue }
+    joined.add("{details.description}\n")
+  }
+
+  joined.trim()
+}
+
+// Tags are pooled. Any other attribute keeps its first value that isn't empty.
+fn all_attributes(copies: [Details]) -> Map<Text, Text> {
+  var attributes = Map<Text, Text>(), tags = Set<Text>()
+  for details in copies {
+    for name, value in details.attributes {
+      edit kept = attributes.get_or_insert(name, "")
+      if kept.is_empty() { kept = value }
+    }
+
+    for tag in (details.attributes.get("tags") else "").split(',') {
+      if not tag.is_blank() { tags.add(tag.trim()) }
+    }
+  }
+
+  if not tags.is_empty() { attributes["tags"] = tags.keys().join(",") }
+
+  attributes
+}
