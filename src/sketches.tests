@@ -2,6 +2,7 @@
 // link.
 import ./addresses { Address }
 import ./bookmarks { Details, Entry, Link }
+import ./collection { Collection }
 
 pub const site = "http://x.org/"
 
@@ -30,7 +31,7 @@ pub fn tree(text: Str) -> List<Entry> {
     if word == "]" {
       depth -= 1
     } else if word.strip_suffix("[") is some(name) {
-      entries.push(Entry { depth, item: :folder(Details { title: name.replace("_", " ") }) })
+      entries.push(Entry { depth, item: :folder(folder(name)) })
       depth += 1
     } else {
       entries.push(Entry { depth, item: :link(link(word)) })
@@ -40,6 +41,13 @@ pub fn tree(text: Str) -> List<Entry> {
   entries
 }
 
+// A star before a folder's name marks it as the toolbar.
+fn folder(word: Str) -> Details {
+  var details = Details { title: word.trim_prefix("*").replace("_", " ") }
+  if word.starts_with("*") { details.attributes["personal_toolbar_folder"] = "true" }
+  details
+}
+
 pub fn link(word: Str) -> Link {
   (dated, title) = word.cut('|')
   (path, date) = dated.cut('@')
@@ -47,4 +55,11 @@ pub fn link(word: Str) -> Link {
     address: Address("{site}{path}"),
     details: Details { title: (title else "").replace("_", " "), added: date?.to_int() },
   }
+}
+
+// The exports are named 1.html, 2.html and so on.
+pub fn collect(exports: [Str]) -> Collection {
+  var found = Collection()
+  for at, text in exports { found.add("{at + 1}.html", tree(text)) }
+  found
 }

@@ -1,0 +1,43 @@
+// Everything in all of the exports, with the place where each item was found.
+import ./bookmarks { Details, Entry, Link }
+
+// The exports share one folder that stands for their top levels. It's its own parent.
+pub const top_level = 0
+
+pub data Origin {
+  file: Size,    // Which export, counting from 0.
+  parent: Size,  // An index into the collection's folders.
+  order: Size,   // How many items came before, in all the exports.
+}
+
+pub data FoundFolder { origin: Origin, details: Details }
+pub data FoundLink { origin: Origin, link: Link }
+
+pub type Collection {
+  pub readonly file_names: List<Text> = [],
+  pub readonly folders: List<FoundFolder>,  // A folder comes after its parent.
+  pub readonly links: List<FoundLink> = [],
+}
+
+pub fn Collection.new() -> Collection {
+  origin = Origin { file: 0, parent: top_level, order: 0 }
+  Collection { folders: [FoundFolder { origin, details: Details { title: "" } }] }
+}
+
+pub fn Collection.add(edit self, file_name: Str, entries: [Entry]) {
+  file = @file_names.size
+  @file_names.push(file_name)
+
+  var open_folders: List<Size> = [top_level]
+  for entry in entries {
+    open_folders.truncate(entry.depth + 1)
+    origin = Origin { file, parent: open_folders[entry.depth], order: @folders.size + @links.size }
+    match entry.item {
+      :link(link) => @links.push(FoundLink { origin, link })
+      :folder(details) => {
+        open_folders.push(@folders.size)
+        @folders.push(FoundFolder { origin, details })
+      }
+    }
+  }
+}
