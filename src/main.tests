@@ -1,0 +1,78 @@
+// These tests run the real main on a simulated machine.
+import server/scenarios { CommandResult, check_all_or_nothing, read_file, run_command, write_file }
+import ./sketches { tree }
+
+fn html(sketch: Str) -> Text { writer.write_tree(tree(sketch)) }
+
+const laptop = "Food[ a@200|Pie b ] c"
+const desktop = "Food[ Pies[ a?gclid=1@100 ] b ]"
+const merged = "Food[ b Pies[ a@100|Pie ] ] c"
+
+fn with_exports(scene: fn()) {
+  scenarios.run(
+    main,
+    autostart: false,
+    files: [("laptop", html(laptop)), ("desktop", html(desktop))],
+    scene,
+  )
+}
+
+fn failure(message: Str) -> CommandResult {
+  CommandResult { exit_code: 1, stderr: "bookmark-merger: {message}\n" }
+}
+
+test "exports are merged into one file" with scenarios {
+  with_exports(() => {
+    expect run_command("laptop desktop --out all") == CommandResult {}
+    expect read_file("all") == html(merged)
+  })
+}
+
+test "nothing is saved if an export can't be read" with scenarios {
+  with_exports(() => {
+    write_file("json", "\{}")
+    write_file("cut", "<DL>\n<A HREF=")
+    expect run_command("laptop gone -o all") == failure("gone: no such file or folder")
+    expect run_command("laptop json -o all") == failure("json: this isn't an HTML bookmark export")
+    expect run_command("laptop cut -o all")
+      == failure("cut: line 2: a tag is cut off or has a stray quote")
+    expect read_file("all") is none
+  })
+}
+
+test "a file is only overwritten on request, and an export never is" with scenarios {
+  with_exports(() => {
+    write_file("all", "precious")
+    expect run_command("laptop -o all")
+      == failure("all already exists; add --replace to overwrite it")
+    expect read_file("all") == "precious"
+
+    expect run_command("laptop desktop -o ./desktop --replace")
+      == failure("desktop is an export, so it can't be the output")
+    expect read_file("desktop") == html(desktop)
+
+    expect run_command("laptop desktop -o all --replace").exit_code == 0
+    expect read_file("all") == html(merged)
+  })
+}
+
+test "whatever fails, the output is the old file or the whole new one" with scenarios {
+  with_exports(() => {
+    write_file("all", "old")
+    check_all_or_nothing("laptop desktop -o all --replace")
+  })
+}
+
+test "the exports and the output both have to be named" with scenarios {
+  with_exports(() => {
+    expect run_command(each("laptop", "--out all")).exit_code == 2
+  })
+}
+
+test "the check before saving notices a file that differs from the plan" {
+  expect reads_back(html("F[ a@1 ] b"), tree("F[ a@1 ] b"))
+  expect not reads_back(
+    each(html("F[ a@1 b ]"), html("F[ a@2 ] b"), html("F[ a@1 ]"), ""),
+    tree("F[ a@1 ] b"),
+  )
+}
