@@ -13,14 +13,20 @@ pub data Choice {
   kept: Size,  // The copy whose place it takes. The others are folded away.
 }
 
-pub data Plan { folders: Folders, choices: List<Choice>, entries: List<Entry> }
+pub data Plan {
+  folders: Folders,
+  choices: List<Choice>,
+  is_needed: List<Bool>,  // Whether each merged folder is in the result.
+  entries: List<Entry>,
+}
 
 pub fn make_plan(found: Collection) -> Plan {
   folders = merge_folders(found)
   ranks = rank_folders(found, folders)
   groups = found.links.group_by(each => each.link.address.key)
   choices = groups.values().map(copies => choose(copies, folders, ranks))
-  Plan { entries: lay_out(found, folders, choices), folders, choices }
+  is_needed = needed_folders(found, folders, choices)
+  Plan { entries: lay_out(found, folders, is_needed, choices), folders, choices, is_needed }
 }
 
 fn choose(copies: [FoundLink], folders: Folders, ranks: [Rank]) -> Choice {
@@ -34,15 +40,35 @@ fn choose(copies: [FoundLink], folders: Folders, ranks: [Rank]) -> Choice {
   }
 }
 
+// A folder that the merge has emptied is left out, but one that was always empty stays.
+fn needed_folders(found: Collection, folders: Folders, choices: [Choice]) -> List<Bool> {
+  var is_needed = List.filled(folders.all.size, true)
+  for each in found.folders { is_needed[folders.id_by_source[each.origin.parent]] = false }
+  for each in found.links { is_needed[folders.id_by_source[each.origin.parent]] = false }
+
+  for choice in choices { is_needed[choice.folder] = true }
+  for id, folder in reverse folders.all {
+    if is_needed[id] { is_needed[folder.parent] = true }
+  }
+
+  is_needed
+}
+
 // An item, with the order in which it and each folder above it were found, from the top down.
 // Sorting by that path puts a folder's contents just after it, in the order that the exports had.
 data Row { path: List<Size>, item: Item }
 
-fn lay_out(found: Collection, folders: Folders, choices: [Choice]) -> List<Entry> {
+fn lay_out(
+  found: Collection,
+  folders: Folders,
+  is_needed: [Bool],
+  choices: [Choice],
+) -> List<Entry> {
   var paths: List<List<Size>> = [[]], rows = List<Row>()
-  for folder in folders.all[1..] {
+  for id in 1..folders.all.size {
+    folder = folders.all[id]
     path = paths[folder.parent] + [found.folders[folder.sources[0]].origin.order]
-    rows.push(Row { path, item: :folder(folder.details) })
+    if is_needed[id] { rows.push(Row { path, item: :folder(folder.details) }) }
     paths.push(path)
   }
 

@@ -26,4 +26,9 @@ test "a link goes to the most specific folder that it was in" {
   expect merged(exports) == expected
 }
 
+test "a folder that the merge empties is left out, but one that was always empty stays" {
+  expect merged(["Food[ a ]", "Imported[ Misc[ a ] ]"]) == "Food[ a ]"
+  expect merged(["Food[ a ]", "Misc[ a Later[ ] ]"]) == "Food[ a ] Misc[ Later[ ] ]"
+}
+
 expect merged(["", ""]) == ""

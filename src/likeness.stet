@@ -1,0 +1,72 @@
+// Finds the folders of different exports that hold largely the same links.
+import ./collection { Collection, top_level }
+import ./roles { role_of }
+
+pub data Likeness {
+  first: Size,  // The two folders, as indexes into the collection's.
+  second: Size,
+  shared: Size,  // How many distinct addresses both hold.
+  total: Size,   // How many either holds.
+}
+
+// One link in common is too easily a coincidence.
+fn is_largely_the_same(shared: Size, total: Size) -> Bool { shared >= 2 and 2 * shared > total }
+
+// Returns the pairs with the most in common first. Folders are compared twice, since a renamed
+// folder may have gained subfolders, or may hold nothing else: by the links directly in them, which
+// wins a tie, and by all the links below them.
+pub fn alike_folders(found: Collection) -> List<Likeness> {
+  direct = direct_contents(found)
+  var pairs = compare(found, direct) + compare(found, with_subfolders(found, direct))
+  pairs.sort_with((a, b) => a.shared * b.total > b.shared * a.total)
+  pairs
+}
+
+// Each distinct address is given a number.
+type Contents = Set<Int>
+
+fn direct_contents(found: Collection) -> List<Contents> {
+  var contents = List.filled(found.folders.size, Contents()), numbers = Map<Str, Int>()
+  for each in found.links {
+    contents[each.origin.parent].add(numbers.get_or_insert(each.link.address.key, numbers.size))
+  }
+
+  contents
+}
+
+fn with_subfolders(found: Collection, take contents: List<Contents>) -> List<Contents> {
+  for id, folder in reverse found.folders {
+    if id == top_level { continue }
+    contents.edit_two(folder.origin.parent, id, (parent, child) => parent.add_all(child))
+  }
+
+  contents
+}
+
+// Looks each address up in an index, so that folders with nothing in common cost nothing.
+fn compare(found: Collection, contents: [Contents]) -> List<Likeness> {
+  var pairs = List<Likeness>(), holders = Map<Int, List<Size>>()
+  for second, folder in found.folders {
+    // Links that have moved out of "Unsorted" don't make their new folder a renamed "Unsorted".
+    if second == top_level or role_of(folder.details) is not :subject { continue }
+
+    var shared_counts = Map<Size, Int>()
+    for address in contents[second] {
+      edit earlier = holders.get_or_insert(address, [])
+      for first in earlier {
+        if found.folders[first].origin.file != folder.origin.file { shared_counts.increment(first) }
+      }
+
+      earlier.push(second)
+    }
+
+    for first, shared in shared_counts {
+      total = contents[first].size + contents[second].size - shared
+      if is_largely_the_same(shared, total) {
+        pairs.push(Likeness { first, second, shared, total })
+      }
+    }
+  }
+
+  pairs
+}
