@@ -1,8 +1,10 @@
 // Lays the exports' folders over one another, to make the folders of the result.
+import graph { UnionFind }
 import unicode
 import ./bookmarks { Details }
 import ./collection { Collection, FoundFolder, top_level }
 import ./folding
+import ./likeness { Likeness, alike_folders }
 import ./roles { Role, role_of }
 
 pub data Folder {
@@ -15,10 +17,15 @@ pub data Folder {
 pub type Folders {
   pub readonly all: List<Folder>,  // The top level is first, and a folder comes after its parent.
   pub readonly id_by_source: List<Size>,
+  pub readonly pairs: List<Likeness> = [],  // The sources that were paired by their contents.
 }
 
+// Folders are matched by path, and then by contents. Overlaying them again matches the subfolders
+// of a renamed folder by name.
 pub fn merge_folders(found: Collection) -> Folders {
-  var folders = overlay(found.folders, groups_by_role(found.folders))
+  by_path = overlay(found.folders, groups_by_role(found.folders))
+  (groups, pairs) = groups_by_contents(found, by_path)
+  var folders = Folders { ..overlay(found.folders, groups), pairs }
   for edit folder in folders.all {
     copies = folder.sources.map(source => found.folders[source].details)
     folder.details = folding.fold_details(copies, copies[0].title)
@@ -35,6 +42,27 @@ fn groups_by_role(sources: [FoundFolder]) -> List<Size> {
     :unfiled => first_by_role.get_or_insert(:unfiled, source)
     :catch_all | :subject => source
   })
+}
+
+// Joins alike folders, best pair first, unless some export has both and so keeps them apart.
+fn groups_by_contents(found: Collection, by_path: Folders) -> (List<Size>, List<Likeness>) {
+  var files = by_path.all.map(
+    folder => Set.of(folder.sources.map(source => found.folders[source].origin.file))
+  )
+  var joined = UnionFind(), pairs = List<Likeness>()
+  for pair in alike_folders(found) {
+    first = joined.find(by_path.id_by_source[pair.first])
+    second = joined.find(by_path.id_by_source[pair.second])
+    if files[first].has_any(files[second]) { continue }
+
+    _ = joined.union(first, second)
+    root = joined.find(first)
+    other = if root == first { second } else { first }
+    files.edit_two(root, other, (all, more) => all.add_all(more))
+    pairs.push(pair)
+  }
+
+  (by_path.id_by_source.map(id => joined.find(id)), pairs)
 }
 
 // Sources become one folder if they have the same number in `groups`, or else if they have the same

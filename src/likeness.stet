@@ -1,4 +1,5 @@
 // Finds the folders of different exports that hold largely the same links.
+import unicode
 import ./collection { Collection, top_level }
 import ./roles { role_of }
 
@@ -12,13 +13,17 @@ pub data Likeness {
 // One link in common is too easily a coincidence.
 fn is_largely_the_same(shared: Size, total: Size) -> Bool { shared >= 2 and 2 * shared > total }
 
-// Returns the pairs with the most in common first. Folders are compared twice, since a renamed
-// folder may have gained subfolders, or may hold nothing else: by the links directly in them, which
-// wins a tie, and by all the links below them.
+// Returns the best pairs first: those with the same name, and then those with the most in common.
+//
+// A renamed folder may have gained subfolders, or may hold nothing else. So folders are compared by
+// the links directly in them, which wins a tie, and again by all the links below them.
 pub fn alike_folders(found: Collection) -> List<Likeness> {
   direct = direct_contents(found)
   var pairs = compare(found, direct) + compare(found, with_subfolders(found, direct))
   pairs.sort_with((a, b) => a.shared * b.total > b.shared * a.total)
+
+  names = found.folders.map(folder => unicode.name_key(folder.details.title))
+  pairs.sort_by(pair => names[pair.first] != names[pair.second])
   pairs
 }
 
