@@ -7,10 +7,12 @@ import ./bookmarks { Entry }
 import ./collection { Collection }
 import ./plan { make_plan }
 import ./reader
+import ./report
 import ./tokens
 import ./writer
 
-// Merges bookmark exports into one file. Where they disagree, the one that's named first wins.
+// Merges bookmark exports into one file, and prints a report of the duplicates. A renamed or moved
+// folder keeps the name and place that it has in the first export, so name the newest first.
 data Options {
   exports: Exports,
   out: cli.File,  // save the merged bookmarks here
@@ -65,7 +67,11 @@ fn run(options: Options) {
     found.add("{file}", read_export(file))
   }
 
-  save(make_plan(found).entries, options)
+  plan = make_plan(found)
+  save(plan.entries, options)
+  io.write_stdout(report.describe(found, plan)) catch e {
+    fail Failure { message: "{options.out} was saved, but the report is incomplete: {e}" }
+  }
 }
 
 fn main() -> u8 {

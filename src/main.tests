@@ -1,5 +1,7 @@
 // These tests run the real main on a simulated machine.
-import server/scenarios { CommandResult, check_all_or_nothing, read_file, run_command, write_file }
+import server/scenarios {
+  CommandResult, check_all_or_nothing, read_file, run_command, start_command, write_file,
+}
 import ./sketches { tree }
 
 fn html(sketch: Str) -> Text { writer.write_tree(tree(sketch)) }
@@ -21,9 +23,21 @@ fn failure(message: Str) -> CommandResult {
   CommandResult { exit_code: 1, stderr: "bookmark-merger: {message}\n" }
 }
 
-test "exports are merged into one file" with scenarios {
+test "exports are merged into one file, with a report" with scenarios {
   with_exports(() => {
-    expect run_command("laptop desktop --out all") == CommandResult {}
+    stdout = """
+      Read 5 links from 2 exports, kept 3, and folded away 2 duplicates.
+
+      Duplicates:
+        http://x.org/a "Pie" (1970-01-01) is now in /Food/Pies
+          folded laptop:/Food: http://x.org/a "Pie" (1970-01-01)
+          kept   desktop:/Food/Pies: http://x.org/a?gclid=1 "" (1970-01-01)
+        http://x.org/b "" (no date) is now in /Food
+          kept   laptop:/Food: http://x.org/b "" (no date)
+          folded desktop:/Food: http://x.org/b "" (no date)
+
+      """
+    expect run_command("laptop desktop --out all") == CommandResult { stdout }
     expect read_file("all") == html(merged)
   })
 }
@@ -75,4 +89,13 @@ test "the check before saving notices a file that differs from the plan" {
     each(html("F[ a@1 b ]"), html("F[ a@2 ] b"), html("F[ a@1 ]"), ""),
     tree("F[ a@1 ] b"),
   )
+}
+
+test "a report that can't be delivered is a failure" with scenarios {
+  with_exports(() => {
+    process = start_command("laptop desktop -o all")
+    process.close_output()
+    expect process.wait_for_exit(1m) == 1
+    expect read_file("all") == html(merged)
+  })
 }

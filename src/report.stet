@@ -1,0 +1,99 @@
+// Tells the user what the merge did.
+import printf
+import time
+import ./bookmarks { Link }
+import ./collection { Collection, top_level }
+import ./plan { Choice, Plan }
+
+pub fn describe(found: Collection, plan: Plan) -> Text {
+  lines = [summary(found, plan)]
+    + section("Folders paired by their contents", paired_folders(found, plan))
+    + section("Folders left out because everything in them moved", emptied_folders(plan))
+    + section("Duplicates", plan.choices.flat_map(choice => duplicates(found, plan, choice)))
+
+  // Titles come from web pages, so they mustn't be able to control a terminal or forge a line.
+  lines.map(line => "{printf.replace_control_chars(line)}\n").join("")
+}
+
+fn summary(found: Collection, plan: Plan) -> Text {
+  links = found.links.size.with_noun("link", "links")
+  exports = found.file_names.size.with_noun("export", "exports")
+  folded = (found.links.size - plan.choices.size).with_noun("duplicate", "duplicates")
+  "Read {links} from {exports}, kept {plan.choices.size}, and folded away {folded}."
+}
+
+fn section(heading: Str, lines: [Text]) -> List<Text> {
+  if lines.is_empty() { return [] }
+  var all: List<Text> = ["", "{heading}:"]
+  for line in lines { all.push("  {line}") }
+  all
+}
+
+fn paired_folders(found: Collection, plan: Plan) -> List<Text> {
+  plan.folders.pairs.map(pair => {
+    first = source_folder(found, found.folders[pair.first].origin.file, pair.first)
+    second = source_folder(found, found.folders[pair.second].origin.file, pair.second)
+    "{first} and {second} share {pair.shared} of {pair.total} links"
+  })
+}
+
+fn emptied_folders(plan: Plan) -> List<Text> {
+  var paths = List<Text>()
+  for id in 1..plan.folders.all.size {
+    if not plan.is_needed[id] { paths.push(merged_folder(plan, id)) }
+  }
+
+  paths
+}
+
+fn duplicates(found: Collection, plan: Plan, choice: Choice) -> List<Text> {
+  if choice.copies.size == 1 { return [] }
+
+  var lines: List<Text> = [
+    "{link_text(choice.link)} is now in {merged_folder(plan, choice.folder)}",
+  ]
+  for at, each in choice.copies {
+    fate = if at == choice.kept { "kept  " } else { "folded" }
+    place = source_folder(found, each.origin.file, each.origin.parent)
+    lines.push("  {fate} {place}: {link_text(each.link)}")
+  }
+
+  lines
+}
+
+fn link_text(link: Link) -> Text {
+  date: Text = if link.details.added is some(seconds) {
+    "{time.date(Moment.from_seconds(seconds))}"
+  } else {
+    "no date"
+  }
+
+  "{link.address.written} \"{link.details.title}\" ({date})"
+}
+
+fn source_folder(found: Collection, file: Size, id: Size) -> Text {
+  path = path_of(
+    id,
+    each => found.folders[each].origin.parent,
+    each => copy found.folders[each].details.title,
+  )
+  "{found.file_names[file]}:{path}"
+}
+
+fn merged_folder(plan: Plan, id: Size) -> Text {
+  path_of(
+    id,
+    each => plan.folders.all[each].parent,
+    each => copy plan.folders.all[each].details.title,
+  )
+}
+
+fn path_of(folder: Size, parent_of: fn(Size) -> Size, name_of: fn(Size) -> Text) -> Text {
+  var names = List<Text>(), id = folder
+  while id != top_level {
+    names.push(name_of(id))
+    id = parent_of(id)
+  }
+
+  "/{names.reversed().join("/")}"
+}
