@@ -8,7 +8,7 @@ import ./collection { Collection }
 import ./plan { make_plan }
 import ./reader
 import ./report
-import ./tokens
+import ./tokens { Tokenizer }
 import ./writer
 
 // Merges bookmark exports into one file, and prints a report of the duplicates. A renamed or moved
@@ -26,10 +26,11 @@ Options is cli.Cli { exports as "EXPORT", out as "-o --out FILE" }
 type Failure { message: Text }
 
 fn read_export(file: cli.File) -> List<Entry> {
-  source = io.read_text(file.path())
-  reader.read_tree(source) catch e {
+  contents = io.read(file.path())
+  reader.read_tree(Tokenizer.decode(contents)) catch e {
     problem: Text = match e {
       reader.NotAnExport(_) => "this isn't an HTML bookmark export"
+      tokens.UnknownEncoding(_) => "this isn't UTF-8, or in an encoding that it declares"
       tokens.BrokenTag(tag) => "line {tag.line}: a tag is cut off or has a stray quote"
       glue.LibraryError(error) => "html.parser can't read it: {error.message}"
     }

@@ -45,9 +45,12 @@ test "exports are merged into one file, with a report" with scenarios {
 test "nothing is saved if an export can't be read" with scenarios {
   with_exports(() => {
     write_file("json", "\{}")
+    write_file("latin", concat(["<DL>caf", [0xe9]]))
     write_file("cut", "<DL>\n<A HREF=")
     expect run_command("laptop gone -o all") == failure("gone: no such file or folder")
     expect run_command("laptop json -o all") == failure("json: this isn't an HTML bookmark export")
+    expect run_command("laptop latin -o all")
+      == failure("latin: this isn't UTF-8, or in an encoding that it declares")
     expect run_command("laptop cut -o all")
       == failure("cut: line 2: a tag is cut off or has a stray quote")
     expect read_file("all") is none

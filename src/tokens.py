@@ -1,24 +1,46 @@
 """The Python side of tokens.stet."""
+import codecs
 import html
 import html.entities
 import re
 from html.parser import HTMLParser
 
-from stet import BrokenTag, Tag, Token
+from stet import BrokenTag, Tag, Token, UnknownEncoding
 
 COMPLETE_REFERENCE = re.compile(r"&(?:#[0-9]+|#[xX][0-9a-fA-F]+|([a-zA-Z][a-zA-Z0-9]*));")
+DECLARED_ENCODING = re.compile(rb"<meta\s[^<>]*charset\s*=\s*[\"']?([\w-]+)", re.IGNORECASE)
+
+
+def decode(contents):
+    contents = bytes(contents)
+    if contents.startswith((codecs.BOM_UTF16_LE, codecs.BOM_UTF16_BE)):
+        encodings = ["utf-16"]
+    else:
+        # UTF-8 goes first, since an editor that converts a file leaves its old declaration.
+        encodings = ["utf-8-sig"]
+        if declared := DECLARED_ENCODING.search(contents):
+            encodings.append(declared.group(1).decode("ascii"))
+
+    for encoding in encodings:
+        try:
+            text = contents.decode(encoding)
+            text.encode("utf-8")  # Some codecs let half of a surrogate pair through.
+            return text
+        except (LookupError, UnicodeError):
+            continue
+    raise UnknownEncoding()
 
 
 def decode_attribute(value):
     """Decodes only whole references. Chrome doesn't escape the "&" in "?a=1&copy=2"."""
 
-    def decode(match):
+    def replacement(match):
         name = match.group(1)
         if name is None:
             return html.unescape(match.group())
         return html.entities.html5.get(name + ";", match.group())
 
-    return COMPLETE_REFERENCE.sub(decode, value)
+    return COMPLETE_REFERENCE.sub(replacement, value)
 
 
 class Collector(HTMLParser):

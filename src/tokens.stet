@@ -1,4 +1,5 @@
-// Splits HTML into tags and text with Python's html.parser. tokens.py answers the port.
+// Decodes HTML and splits it into tags and text with Python's html.parser. tokens.py answers the
+// port.
 import glue
 
 // The names of tags and attributes are in lower case, and character references are decoded.
@@ -9,6 +10,11 @@ pub type Token = doctype(Text) | start(Tag) | end(Text) | text(Text)
 // A tag that's cut off or has a stray quote. It may have swallowed a link, or a part of one.
 pub data BrokenTag { line: Int }
 
+pub data UnknownEncoding {}
+
 pub port Tokenizer {
+  // Reads UTF-8, UTF-16 with a byte-order mark, or else the encoding that the file declares.
+  decode(contents: [u8]) readonly -> Text fails UnknownEncoding
+
   tokenize(source: Str) readonly -> List<Token> fails BrokenTag | glue.LibraryError
 }

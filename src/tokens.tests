@@ -35,3 +35,20 @@ test "a broken tag is refused, with its line" {
   )
   expect Tokenizer.tokenize("<DL>\n{broken}") fails BrokenTag { line: 2 }
 }
+
+fn declaring(encoding: Str) -> Text { "<META CONTENT=\"text/html; charset={encoding}\">" }
+
+test "a file's encoding is found" {
+  western = declaring("Windows-1252")
+  japanese = declaring("Shift_JIS")
+  expect Tokenizer.decode("\u{feff}é") == "é"
+  expect Tokenizer.decode([0xff, 0xfe, 0xe9, 0]) == "é"
+  expect Tokenizer.decode(concat([western, [0x80]])) == "{western}€"
+  expect Tokenizer.decode(concat([japanese, [0x82, 0xa0]])) == "{japanese}あ"
+  expect Tokenizer.decode("{western}é") == "{western}é"
+}
+
+test "an encoding isn't guessed" {
+  head = each("", declaring("UTF-8"), declaring("nonsense"), declaring("base64"))
+  expect Tokenizer.decode(concat([head, [0xe9]])) fails UnknownEncoding {}
+}
