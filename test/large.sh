@@ -1,0 +1,35 @@
+#!/bin/sh
+# Merges five exports of 20,000 links each, in which every folder has been renamed, and one that's
+# nested 1,000 deep. The result is checked here without any of the program's code.
+set -eu
+
+python3 - <<'PY'
+for export in range(5):
+    with open(f"{export}.html", "w") as out:
+        out.write("<DL><p>\n")
+        for folder in range(1000):
+            out.write(f"<DT><H3>Folder {folder} of {export}</H3>\n<DL><p>\n")
+            for page in range(export, export + 20):
+                out.write(
+                    f'<DT><A HREF="https://x.example/{folder}/{page}?utm_id={export}"'
+                    f' ADD_DATE="{1000 - export}" ICON="data:image/png;base64,{"A" * 600}">Page</A>\n'
+                )
+            out.write("</DL><p>\n")
+
+with open("deep.html", "w") as out:
+    out.write("<H3>Deeper</H3><DL>" * 1000 + '<A HREF="https://deep.example/">Deep</A>')
+PY
+
+"$PROGRAM" 0.html 1.html 2.html 3.html 4.html deep.html --out merged.html > report
+
+python3 - <<'PY'
+import re
+
+merged = open("merged.html").read()
+links = re.findall(r'x\.example/(\d+)/(\d+)\S* ADD_DATE="(\d+)"', merged)
+expected = [(folder, page, 1000 - min(page, 4)) for folder in range(1000) for page in range(24)]
+assert [tuple(map(int, link)) for link in links] == expected
+assert re.findall(r">Folder (\d+) of (\d)<", merged) == [(str(n), "0") for n in range(1000)]
+assert merged.count(">Deeper<") == 1000 and merged.count("deep.example") == 1
+assert open("report").read().count("\n    folded ") == 100_000 - 24_000
+PY

@@ -1,0 +1,17 @@
+#!/bin/sh
+# Runs README.md's example through the built program, $PROGRAM. It starts in an empty folder.
+set -eu
+
+cp -R "$(dirname "$0")/../examples" .
+"$PROGRAM" examples/laptop.html examples/desktop.html --out merged.html > report.txt
+diff examples/expected/merged.html merged.html
+diff examples/expected/report.txt report.txt
+
+# A link to an export is still that export.
+cp examples/laptop.html before.html
+ln -s examples/laptop.html link.html
+code=0
+"$PROGRAM" examples/laptop.html --out link.html --replace 2> error || code=$?
+test "$code" = 1
+grep -qF "can't be the output" error
+cmp before.html examples/laptop.html
