@@ -55,14 +55,30 @@ class Collector(HTMLParser):
     def set_cdata_mode(self, *args, **kwargs):
         """Does nothing, so that a "<script>" in a title can't hide the links that follow it."""
 
+    def check_closed(self, start, end):
+        """Refuses markup that lacks its ">", and so runs on to the end of the next tag."""
+        if self.rawdata.find("<", start + 1, max(end, 0)) >= 0:
+            raise self.broken_tag()
+        return end
+
+    def parse_endtag(self, start):
+        return self.check_closed(start, super().parse_endtag(start))
+
+    def parse_pi(self, start):
+        return self.check_closed(start, super().parse_pi(start))
+
+    def parse_html_declaration(self, start):
+        return self.check_closed(start, super().parse_html_declaration(start))
+
     def handle_decl(self, decl):
         self.tokens.append(Token.doctype(decl))
 
     def handle_starttag(self, tag, attrs):
+        if "<" in tag or any("<" in name or '"' in name for name, _ in attrs):
+            raise self.broken_tag()
+
         attributes = {}
         for name, value in attrs:
-            if '"' in name:
-                raise self.broken_tag()
             attributes.setdefault(name, decode_attribute(value or ""))
         self.tokens.append(Token.start(Tag(tag, attributes)))
 

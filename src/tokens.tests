@@ -3,7 +3,7 @@ fn start(name: Str, attributes: List<(Text, Text)> = []) -> Token {
 }
 
 test "tags, attributes and text are split apart" {
-  expect Tokenizer.tokenize(`<!DOCTYPE x><!-- no --><A HREF='u' Href=v FOLDED>Q &amp; A</A>`) == [
+  expect Tokenizer.tokenize(`<!DOCTYPE x><!-- <b> --><A HREF='u' Href=v FOLDED>Q &amp; A</A>`) == [
     :doctype("DOCTYPE x"),
     start("a", [("href", "u"), ("folded", "")]),
     :text("Q & A"),
@@ -32,6 +32,11 @@ test "a broken tag is refused, with its line" {
     `<A HREF="javascript:say("hi")">A</A>`,
     `<!-- <A HREF="http://a/">A</A>`,
     "<A\u{0} HREF=a>",
+    "<DD>if a<b then <A HREF=a>",
+    "<DT<A HREF=a>",
+    "</DT <A HREF=a>",
+    "1 <? 2 <A HREF=a>",
+    "1 <! 2 <A HREF=a>",
   )
   expect Tokenizer.tokenize("<DL>\n{broken}") fails BrokenTag { line: 2 }
 }
