@@ -9,7 +9,7 @@ const firefox = """
       <DT><H3 ADD_DATE="10" PERSONAL_TOOLBAR_FOLDER="true">Bookmarks Toolbar</H3>
       <DD>Shown on top
       <DL><p>
-          <DT><A HREF=" http://x.org/?a&amp;b " ADD_DATE="20" TAGS="x,y" o'dd>  Fish &amp;
+          <DT><A HREF=" http://x.org/?a&amp;b " ADD_DATE="20" TAGS="x,y" o:dd>  Fish &amp;
               <b>chips</b></A> stray
           <DD>Line one<BR>line two
           <HR>stray

@@ -8,6 +8,7 @@ from html.parser import HTMLParser
 from stet import BrokenTag, Tag, Token, UnknownEncoding
 
 COMPLETE_REFERENCE = re.compile(r"&(?:#[0-9]+|#[xX][0-9a-fA-F]+|([a-zA-Z][a-zA-Z0-9]*));")
+NOT_IN_A_NAME = re.compile("[<\"']")
 DECLARED_ENCODING = re.compile(rb"<meta\s[^<>]*charset\s*=\s*[\"']?([\w-]+)", re.IGNORECASE)
 
 
@@ -74,7 +75,7 @@ class Collector(HTMLParser):
         self.tokens.append(Token.doctype(decl))
 
     def handle_starttag(self, tag, attrs):
-        if "<" in tag or any("<" in name or '"' in name for name, _ in attrs):
+        if "<" in tag or any(NOT_IN_A_NAME.search(name) for name, _ in attrs):
             raise self.broken_tag()
 
         attributes = {}

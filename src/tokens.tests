@@ -34,6 +34,7 @@ test "a broken tag is refused, with its line" {
     "<A\u{0} HREF=a>",
     "<DD>if a<b then <A HREF=a>",
     "<DT<A HREF=a>",
+    "<A HREF='a>A</A> <A HREF='b'>B</A>",
     "</DT <A HREF=a>",
     "1 <? 2 <A HREF=a>",
     "1 <! 2 <A HREF=a>",
