@@ -19,3 +19,7 @@ pub type Item = folder(Details) | link(Link)
 // A tree is a list of entries in reading order, like an outline, so that no depth of nesting can
 // overflow the stack. An entry is in the last folder before it whose depth is one less.
 pub data Entry { depth: Size, item: Item }
+
+pub spec fn links_in(entries: [Entry]) -> [Link] {
+  entries.filter_map(entry => if entry.item is :link(link) { some(link) } else { none })
+}

@@ -25,6 +25,11 @@ pub fn Collection.new() -> Collection {
 }
 
 pub fn Collection.add(edit self, file_name: Str, entries: [Entry]) {
+  claim identical(
+    @links.map(each => each.link),
+    (old @links).map(each => each.link) + bookmarks.links_in(entries),
+  )
+
   file = @file_names.size
   @file_names.push(file_name)
 

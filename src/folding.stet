@@ -2,9 +2,17 @@
 import ./bookmarks { Date, Details, Link }
 import ./titles
 
+// Any date at all counts as earlier than none.
+pub spec fn is_no_later(date: Date?, other: Date?) -> Bool {
+  other is none or (date is some(first) and other is some(second) and first <= second)
+}
+
 // The address is always one that an export has, since a site may need its exact spelling.
 pub fn fold_links(copies: [Link]) -> Link {
   require not copies.is_empty()
+  claim any each in copies { each.address == result.address }
+  claim every each in copies { is_no_later(result.details.added, each.details.added) }
+  claim any each in copies { each.details.added == result.details.added }
 
   cleanest = copies.first_where(link => not link.address.is_tracked) else copies[0]
   details = fold_details(copies.map(link => link.details), titles.most_useful(copies))

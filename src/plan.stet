@@ -20,7 +20,32 @@ pub data Plan {
   entries: List<Entry>,
 }
 
+// An export has this very address, and the date is the earliest of those recorded for its
+// equivalents.
+pub spec fn is_faithful(link: Link, found: [FoundLink]) -> Bool {
+  (any each in found { each.link.address == link.address })
+    and (any each in found {
+      each.link.address.key == link.address.key and each.link.details.added == link.details.added
+    })
+    and every each in found {
+      if each.link.address.key == link.address.key {
+        folding.is_no_later(link.details.added, each.link.details.added)
+      }
+    }
+}
+
 pub fn make_plan(found: Collection) -> Plan {
+  // Every distinct address appears exactly once.
+  claim every each in found.links {
+    result.entries.count(
+      entry => entry.item is :link(link) and link.address.key == each.link.address.key
+    ) == 1
+  }
+
+  claim every entry in result.entries {
+    if entry.item is :link(link) { is_faithful(link, found.links) }
+  }
+
   folders = merge_folders(found)
   ranks = rank_folders(found, folders)
   groups = found.links.group_by(each => each.link.address.key)
@@ -30,6 +55,12 @@ pub fn make_plan(found: Collection) -> Plan {
 }
 
 fn choose(copies: [FoundLink], folders: Folders, ranks: [Rank]) -> Choice {
+  claim any each in copies { each.link.address == result.link.address }
+  claim any each in copies { each.link.details.added == result.link.details.added }
+  claim every each in copies {
+    folding.is_no_later(result.link.details.added, each.link.details.added)
+  }
+
   homes = copies.map(each => folders.id_by_source[each.origin.parent])
   kept = homes.find_min_by(id => ranks[id]) else panic("an address has at least one copy")
   Choice {
@@ -64,6 +95,17 @@ fn lay_out(
   is_needed: [Bool],
   choices: [Choice],
 ) -> List<Entry> {
+  claim every key: Text {
+    result.count(entry => entry.item is :link(link) and link.address.key == key)
+      == choices.count(choice => choice.link.address.key == key)
+  }
+
+  claim every entry in result {
+    if entry.item is :link(link) {
+      any choice in choices { identical(choice.link, link) }
+    }
+  }
+
   var paths: List<List<Size>> = [[]], rows = List<Row>()
   for id in 1..folders.all.size {
     folder = folders.all[id]
