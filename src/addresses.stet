@@ -56,7 +56,16 @@ fn normalize_authority(authority: Str, scheme: WebScheme) -> Text {
   "{user}@{host.lower_ascii()}"
 }
 
+spec fn is_named(parameter: Str, name: Str) -> Bool {
+  parameter.starts_with(name) and (parameter.size == name.size or parameter[name.size] == '=')
+}
+
 fn without_tracking(parameters: [Text]) -> List<Text> {
+  // Nothing that's left out could choose the page.
+  claim every parameter in parameters {
+    result.has(parameter) or any name in tracking_names { is_named(parameter, name) }
+  }
+
   parameters.filter(parameter => not is_tracking(parameter))
 }
 

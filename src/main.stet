@@ -25,6 +25,17 @@ Options is cli.Cli { exports as "EXPORT", out as "-o --out FILE" }
 
 type Failure { message: Text }
 
+// Nothing is saved but HTML that has been read back and found to be the planned tree.
+claim before save(html, _) {
+  any make_plan(_) returned plan {
+    last reads_back(checked, entries) returned true
+      and checked == html
+      and identical(entries, plan.entries)
+  }
+}
+
+claim never uses files except [files.read, save]
+
 fn read_export(file: cli.File) -> List<Entry> {
   contents = io.read(file.path())
   reader.read_tree(Tokenizer.decode(contents)) catch e {
@@ -40,16 +51,15 @@ fn read_export(file: cli.File) -> List<Entry> {
 }
 
 fn reads_back(html: Str, entries: [Entry]) -> Bool {
+  claim if result {
+    any reader.read_tree(source) returned tree { source == html and tree == entries }
+  }
+
   read_back = reader.read_tree(html) catch _ { return false }
   read_back == entries
 }
 
-fn save(entries: [Entry], options: Options) {
-  html = writer.write_tree(entries)
-  if not reads_back(html, entries) {
-    panic("the merged bookmarks don't read back as planned, so they weren't saved")
-  }
-
+fn save(html: Str, options: Options) {
   if options.replace { return io.save(options.out.path(), html) }
 
   // With `--out *.html`, the shell would make the first export the output.
@@ -69,7 +79,12 @@ fn run(options: Options) {
   }
 
   plan = make_plan(found)
-  save(plan.entries, options)
+  html = writer.write_tree(plan.entries)
+  if not reads_back(html, plan.entries) {
+    panic("the merged bookmarks don't read back as planned, so they weren't saved")
+  }
+
+  save(html, options)
   io.write_stdout(report.describe(found, plan)) catch e {
     fail Failure { message: "{options.out} was saved, but the report is incomplete: {e}" }
   }
