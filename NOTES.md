@@ -12,3 +12,16 @@
 4. Reading the result back gives the folder tree that was planned.
 5. Every duplicate that was folded away is in the report.
 6. My exports are never changed.
+
+## Other rules
+- A file has to have the bookmark doctype or a DL list. Missing and extra list tags are tolerated, so a file that's cut off between two tags is read as far as it goes.
+- A tag that's cut off or has a stray quote could hide a link, so the run stops, names its line and saves nothing.
+- Exports are read as UTF-8, as UTF-16 if they have its byte-order mark, or else in the encoding that they declare. No encoding is guessed. The output is UTF-8.
+- An anchor with no address isn't a link. Separators, and markup inside titles, are dropped, and runs of spaces in a title become one.
+- A date that's missing, zero, negative or not a number counts as unknown. One that would be after the year 5138 is taken to be in milliseconds or microseconds.
+- The descriptions and tags of all copies are pooled. Any other attribute, such as an icon or a keyword, keeps its first value that isn't empty. A folder keeps its earliest date too.
+- A tracking parameter's name has to match in case. One whose value has a semicolon isn't ignored, since another parameter may follow that.
+- Folder names are compared without regard to case, and two folders of one name in one place become one, even within an export.
+- Folders of the same name are paired first, and then those with the most in common. Catch-all folders are never paired by contents. src/roles.stet lists their names, and src/titles.stet the placeholder titles. Both lists are in English.
+- A folder that the merge empties is left out and named in the report. One that was empty in every export that has it stays.
+- The report's dates are in UTC. It's printed after the output is saved, and if printing fails, the output stays and the exit code is 1.
