@@ -63,7 +63,8 @@ spec fn is_named(parameter: Str, name: Str) -> Bool {
 fn without_tracking(parameters: [Text]) -> List<Text> {
   // Nothing that's left out could choose the page.
   claim every parameter in parameters {
-    result.has(parameter) or any name in tracking_names { is_named(parameter, name) }
+    result.count(each => each == parameter) == parameters.count(each => each == parameter)
+      or any name in tracking_names { is_named(parameter, name) }
   }
 
   parameters.filter(parameter => not is_tracking(parameter))
