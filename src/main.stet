@@ -43,6 +43,7 @@ fn read_export(file: cli.File) -> List<Entry> {
       reader.NotAnExport(_) => "this isn't an HTML bookmark export"
       tokens.UnknownEncoding(_) => "this isn't UTF-8, or in an encoding that it declares"
       tokens.BrokenTag(tag) => "line {tag.line}: a tag is cut off or has a stray quote"
+      tokens.HiddenTag(comment) => "line {comment.line}: a comment hides some of the bookmarks"
       glue.LibraryError(error) => "html.parser can't read it: {error.message}"
     }
 

@@ -57,6 +57,22 @@ test "nothing is saved if an export can't be read" with scenarios {
   })
 }
 
+test "a title that opens a comment can't hide the links after it" with scenarios {
+  with_exports(() => {
+    write_file(
+      "odd",
+      """
+        <DL><DT><A HREF="https://x.org/a">What <!-- means</A>
+        <DT><A HREF="https://x.org/b">B</A>
+        <DT><A HREF="https://x.org/c">x --> y</A></DL>
+        """,
+    )
+    expect run_command("odd -o all")
+      == failure("odd: line 1: a comment hides some of the bookmarks")
+    expect read_file("all") is none
+  })
+}
+
 test "a file is only overwritten on request, and an export never is" with scenarios {
   with_exports(() => {
     write_file("all", "precious")

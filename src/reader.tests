@@ -83,3 +83,68 @@ test "tags in any order give a proper tree, with every link and folder" (pieces:
     max_depth_here = entry.depth + Int(entry.item is :folder(_))
   }
 }
+
+// What a program that doesn't escape its titles might leave in one.
+table Hazard   | html: Str {
+  comment      | "<!--"
+  comment_end  | "-->"
+  section      | "<![CDATA["
+  section_end  | "]]>"
+  instruction  | "<?"
+  script       | "<script>"
+  text_area    | "<textarea>"
+  open_tag     | "<b "
+  open_value   | "<b c="
+  open_quote   | `<b c="`
+  quote        | `"`
+  single_quote | "'"
+  tag_end      | " >"
+  line_break   | "\n"
+}
+
+table Quoting | mark: Str {
+  double      | `"`
+  single      | "'"
+  bare        | ""
+}
+
+type Hazards = List<Hazard> where it.size <= 2
+
+// Links may be cut off after their address, and then lack their title.
+data RoughLink { quoting: Quoting, title: Hazards, is_cut_off: Bool }
+
+fn rough_html(address: Str, link: RoughLink) -> Text {
+  start = "<DT><A HREF={link.quoting.mark}{address}"
+  if link.is_cut_off { return start }
+  "{start}{link.quoting.mark}>{link.title.map(each => each.html).join("")}</A>"
+}
+
+fn expect_all_or_refusal(links: [RoughLink]) {
+  addresses = List.filled_by(links.size, at => "{sketches.site}{at}")
+  html = List.filled_by(links.size, at => rough_html(addresses[at], links[at])).join("")
+  entries = read_tree("<DL>{html}</DL>") catch _ {
+    expect links.any(link => link.is_cut_off or not link.title.is_empty())
+    return
+  }
+
+  expect not links.any(link => link.is_cut_off)
+  expect sketch(entries) == addresses.map(address => address.trim_prefix(sketches.site)).join(" ")
+}
+
+test "a damaged export gives every link with its own address, or is refused" (
+  links: List<RoughLink>,
+) {
+  expect_all_or_refusal(links)
+}
+
+// Most generated exports have some damage that's refused, so this tries each small case in turn.
+test "no two titles can hide the link between them" {
+  for quoting in Quoting.all {
+    for opening in Hazard.all {
+      for closing in Hazard.all {
+        titles: List<Hazards> = [[opening], [], [closing, :tag_end]]
+        expect_all_or_refusal(titles.map(title => RoughLink { quoting, title, is_cut_off: false }))
+      }
+    }
+  }
+}

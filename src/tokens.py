@@ -5,10 +5,13 @@ import html.entities
 import re
 from html.parser import HTMLParser
 
-from stet import BrokenTag, Tag, Token, UnknownEncoding
+from stet import BrokenTag, HiddenTag, Tag, Token, UnknownEncoding
 
 COMPLETE_REFERENCE = re.compile(r"&(?:#[0-9]+|#[xX][0-9a-fA-F]+|([a-zA-Z][a-zA-Z0-9]*));")
-NOT_IN_A_NAME = re.compile("[<\"']")
+NEEDS_QUOTES = re.compile("[<\"']")
+UNQUOTED_VALUE = re.compile(r"""=+\s*(?:"[^"]*"|'[^']*'|([^\s>]*))""")
+BOOKMARK_TAG = re.compile(r"</?(?:a|h3|dl|dt|dd)[\s/>]", re.IGNORECASE)
+ADDRESS_ATTRIBUTE = re.compile(r"href\s*=", re.IGNORECASE)
 DECLARED_ENCODING = re.compile(rb"<meta\s[^<>]*charset\s*=\s*[\"']?([\w-]+)", re.IGNORECASE)
 
 
@@ -44,6 +47,13 @@ def decode_attribute(value):
     return COMPLETE_REFERENCE.sub(replacement, value)
 
 
+def swallows_a_tag(name, value):
+    """Whether a value has run on past a missing quote. A bookmarklet may have tags of its own."""
+    if name == "href" and value.lower().startswith(("javascript:", "data:")) and "\n" not in value:
+        return False
+    return BOOKMARK_TAG.search(value) is not None
+
+
 class Collector(HTMLParser):
     def __init__(self):
         super().__init__()
@@ -71,11 +81,25 @@ class Collector(HTMLParser):
     def parse_html_declaration(self, start):
         return self.check_closed(start, super().parse_html_declaration(start))
 
+    def parse_comment(self, start):
+        # A "<!--" in one title and a "-->" in a later one would hide everything between them.
+        end = super().parse_comment(start)
+        if BOOKMARK_TAG.search(self.rawdata, start, max(end, 0)):
+            line, _ = self.getpos()
+            raise HiddenTag(line)
+        return end
+
     def handle_decl(self, decl):
         self.tokens.append(Token.doctype(decl))
 
     def handle_starttag(self, tag, attrs):
-        if "<" in tag or any(NOT_IN_A_NAME.search(name) for name, _ in attrs):
+        unquoted = [name for name, _ in attrs] + UNQUOTED_VALUE.findall(self.get_starttag_text())
+        if (
+            "<" in tag
+            or "href" in tag
+            or NEEDS_QUOTES.search("".join(unquoted))
+            or any(swallows_a_tag(name, value) for name, value in attrs if value and "<" in value)
+        ):
             raise self.broken_tag()
 
         attributes = {}
@@ -90,6 +114,12 @@ class Collector(HTMLParser):
         # The parser passes a tag that it can't read as text.
         if re.match("<[a-zA-Z]", data):
             raise self.broken_tag()
+
+        # A link's tag that has lost its start is text too. Browsers escape any ">" in a title.
+        if rest := ADDRESS_ATTRIBUTE.search(data, 0, data.rfind(">") + 1):
+            line, _ = self.getpos()
+            raise BrokenTag(line + data.count("\n", 0, rest.start()))
+
         self.tokens.append(Token.text(html.unescape(data)))
 
 

@@ -10,11 +10,14 @@ pub type Token = doctype(Text) | start(Tag) | end(Text) | text(Text)
 // A tag that's cut off or has a stray quote. It may have swallowed a link, or a part of one.
 pub data BrokenTag { line: Int }
 
+// A comment that has a link's or a folder's tag in it. It may only be a title with "<!--" in it.
+pub data HiddenTag { line: Int }
+
 pub data UnknownEncoding {}
 
 pub port Tokenizer {
   // Reads UTF-8, UTF-16 with a byte-order mark, or else the encoding that the file declares.
   decode(contents: [u8]) readonly -> Text fails UnknownEncoding
 
-  tokenize(source: Str) readonly -> List<Token> fails BrokenTag | glue.LibraryError
+  tokenize(source: Str) readonly -> List<Token> fails BrokenTag | HiddenTag | glue.LibraryError
 }

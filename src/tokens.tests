@@ -38,8 +38,36 @@ test "a broken tag is refused, with its line" {
     "</DT <A HREF=a>",
     "1 <? 2 <A HREF=a>",
     "1 <! 2 <A HREF=a>",
+    "<DT><A HREF=https://x.org/a<DT><A HREF=https://x.org/b>B</A></DL>",
+    "<A HREF=a ADD_DATE=1<DT><A HREF=b>",
+    "<A HREF=\n<DT><A HREF=b>",
+    `<A HREF=a">A</A>`,
+    `<A HREF="a>A</A><A HREF=b>12" > 1 foot</A>`,
+    `<A HREF=a ICON="data:AA<DT><A HREF=b>12" > 1 foot</A>`,
+    "<A HREF='javascript:go(\n<DT><A HREF=b>1' > 11 inches</A>",
+    `<AHREF="a">A</A>`,
+    `A HREF="a">A</A>`,
+    `< HREF="a">A</A>`,
   )
   expect Tokenizer.tokenize("<DL>\n{broken}") fails BrokenTag { line: 2 }
+}
+
+test "a comment that hides a link or a folder is refused, with its line" {
+  hidden = each("<A HREF=b>", "<a\nhref=b>", "</A>", "<H3>F", "<DL>", "</DL>")
+  expect Tokenizer.tokenize("<DL>\n<!-- \n{hidden} -->") fails HiddenTag { line: 2 }
+}
+
+test "a value may have tags in it, if they can't have been bookmarks" {
+  address = each(
+    "javascript:document.write('<a href=x>y</a>')",
+    "DATA:text/html,<dl><dt><a href=x>",
+    "http://x.org/?q=<abbr>",
+  )
+  expect Tokenizer.tokenize("<a href=\"{address}\">") == [start("a", [("href", address)])]
+}
+
+test "a title may be about links" {
+  expect Tokenizer.tokenize("1 > 0: &lt;a href=&quot;#&quot;&gt;") == [:text(`1 > 0: <a href="#">`)]
 }
 
 fn declaring(encoding: Str) -> Text { "<META CONTENT=\"text/html; charset={encoding}\">" }
