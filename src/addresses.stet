@@ -20,6 +20,8 @@ table WebScheme | default_port: Str {
 }
 
 pub fn Address.new(written: Str) -> Address {
+  claim result.written == written
+
   (scheme_name, after_scheme) = written.cut_text("://")
   if WebScheme.from_name(scheme_name.lower_ascii()) is some(scheme) and after_scheme is some(rest) {
     return web_address(written, scheme, rest)

@@ -8,12 +8,42 @@ import ./tokens { Tag, Token, Tokenizer }
 
 pub data NotAnExport {}
 
+// What the merge mustn't lose of a link.
+pub spec data Sighting { address: [u8], added: Int? }
+
+// Every anchor that has an address is a link, wherever it stands.
+pub spec fn sighting_in(token: Token) -> Sighting? {
+  :start(tag) = token else return none
+  href = try tag.attributes.get("href")
+  if tag.name != "a" or href.trim().is_empty() { return none }
+  Sighting { address: href.trim(), added: parse_date(tag.attributes.get("add_date") else "") }
+}
+
+pub spec fn sightings_in(entries: [Entry]) -> [Sighting] {
+  bookmarks.links_in(entries)
+    .map(link => Sighting { address: link.address.written, added: link.details.added })
+}
+
 pub fn read_tree(source: Str) -> List<Entry> {
+  claim if succeeds {
+    any Tokenizer.tokenize(given) returned all_tokens {
+      given == source and sightings_in(result) == all_tokens.filter_map(token => sighting_in(token))
+    }
+  }
+
   all_tokens = Tokenizer.tokenize(source)
   if not all_tokens.any(token => marks_an_export(token)) { fail NotAnExport {} }
+  build_tree(all_tokens)
+}
+
+fn build_tree(all_tokens: [Token]) -> List<Entry> {
+  // No arrangement of tags loses a link, invents one or gives one another's date.
+  claim sightings_in(result) == all_tokens.filter_map(token => sighting_in(token))
 
   var builder = Builder {}
-  for token in all_tokens {
+  for at, token in all_tokens {
+    invariant builder.sightings() == all_tokens[..at].filter_map(each => sighting_in(each))
+
     match token {
       :start(tag) => builder.start_tag(tag)
       :end(name) => builder.end_tag(name)
@@ -46,7 +76,19 @@ type Builder {
   outer_depths: List<Size> = [],  // The depth to go back to at the end of each open list.
 }
 
+// The links so far, including one whose text is still being read.
+spec fn Builder.sightings(self) -> [Sighting] {
+  if @draft is some(draft) and draft.address is some(address) {
+    sightings_in(@entries) + [Sighting { address: address.written, added: draft.details.added }]
+  } else {
+    sightings_in(@entries)
+  }
+}
+
 fn Builder.start_tag(edit self, tag: Tag) {
+  claim @sightings()
+    == (old self).sightings() + if sighting_in(:start(tag)) is some(link) { [link] } else { [] }
+
   match tag.name {
     "h3" => {
       @finish_item()
@@ -97,6 +139,8 @@ fn Builder.add_text(edit self, text: Str) {
 }
 
 fn Builder.finish_item(edit self) {
+  claim @draft is none and @sightings() == (old self).sightings()
+
   draft = @draft.take() else return
   details = Details {
     ..draft.details,
