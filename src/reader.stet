@@ -8,6 +8,9 @@ import ./tokens { Tag, Token, Tokenizer }
 
 pub data NotAnExport {}
 
+// The file has more links' tags than the tokenizer found.
+pub data MissedLinks {}
+
 // What the merge mustn't lose of a link.
 pub spec data Sighting { address: [u8], added: Int? }
 
@@ -27,13 +30,50 @@ pub spec fn sightings_in(entries: [Entry]) -> [Sighting] {
 pub fn read_tree(source: Str) -> List<Entry> {
   claim if succeeds {
     any Tokenizer.tokenize(given) returned all_tokens {
-      given == source and sightings_in(result) == all_tokens.filter_map(token => sighting_in(token))
+      given == source
+        and count_anchors(source) <= all_tokens.sum(token => anchors_in(token))
+        and sightings_in(result) == all_tokens.filter_map(token => sighting_in(token))
     }
   }
 
   all_tokens = Tokenizer.tokenize(source)
   if not all_tokens.any(token => marks_an_export(token)) { fail NotAnExport {} }
+
+  // The glue refuses each way that it knows for html.parser to skip a tag, and names the line. This
+  // catches any other, such as one that a later Python adds.
+  if count_anchors(source) > all_tokens.sum(token => anchors_in(token)) { fail MissedLinks {} }
+
   build_tree(all_tokens)
+}
+
+// Counts each "<A" that could begin a tag, without regard to what's around it.
+fn count_anchors(html: [u8]) -> Size {
+  claim result == range_list(0, html.size).count(at => {
+    html[at] == '<'
+      and html.get(at + 1) is some('a' | 'A')
+      and html.get(at + 2) is some(' ' | '\t' | '\n' | '\r' | '\u{c}' | '/' | '>')
+  })
+
+  var count = 0
+  for at, byte in html {
+    if byte == '<' and html[at + 1..] is ['a' | 'A', next, ..] and ends_a_name.has(next) {
+      count += 1
+    }
+  }
+
+  count
+}
+
+const ends_a_name = ascii_set(" \t\n\r\u{c}/>")
+
+// An anchor accounts for its own tag, and a bookmarklet for those in its code too.
+fn anchors_in(token: Token) -> Int {
+  :start(tag) = token else return 0
+  if tag.name != "a" { return 0 }
+
+  href = tag.attributes.get("href") else ""
+  scheme = href.cut(':').0.lower_ascii()
+  if scheme == "javascript" or scheme == "data" { 1 + count_anchors(href) } else { 1 }
 }
 
 fn build_tree(all_tokens: [Token]) -> List<Entry> {

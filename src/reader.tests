@@ -58,6 +58,24 @@ test "another kind of file is refused" {
   expect read_tree(each("", `{"roots": []}`, "<!DOCTYPE html><a href=a>A</a>")) fails NotAnExport {}
 }
 
+test "an export is refused if the tokenizer skips a link" {
+  tokens = Tokenizer.tokenize("<DL><A HREF=a>")
+  Tokenizer.tokenize.answer_next(tokens)
+  expect read_tree(
+    "<DL><A HREF=a>{each("<A HREF=b>", "<a\nhref=b>", "<A/HREF=b>")}"
+  ) fails MissedLinks {}
+}
+
+test "only a bookmarklet may have a link's tag in its address" {
+  address = each("javascript:write('<a href=x>')", "Data:text/html,<A HREF=x>")
+  expect sketch(read_tree("<DL><A HREF=\"{address}\"><abbr>")) == address
+
+  attributes = Map<Text, Text>.of_pairs([("href", "a><A HREF=b>")])
+  tokens: List<Token> = [:doctype("netscape-bookmark-file"), :start(Tag { name: "a", attributes })]
+  Tokenizer.tokenize.answer_next(tokens)
+  expect read_tree(`<A HREF="a><A HREF=b>">`) fails MissedLinks {}
+}
+
 table Piece   | html: Str {
   list        | "<DL>"
   list_end    | "</DL>"
