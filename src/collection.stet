@@ -24,6 +24,10 @@ pub fn Collection.new() -> Collection {
   Collection { folders: [FoundFolder { origin, details: Details { title: "" } }] }
 }
 
+pub spec fn Collection.has_link(self, link: Link) -> Bool {
+  any each in @links { identical(each.link, link) }
+}
+
 pub fn Collection.add(edit self, file_name: Str, entries: [Entry]) {
   claim identical(
     @links.map(each => each.link),

@@ -25,18 +25,61 @@ Options is cli.Cli { exports as "EXPORT", out as "-o --out FILE" }
 
 type Failure { message: Text }
 
-// Nothing is saved but HTML that has been read back and found to be the planned tree.
-claim before save(html, _) {
-  any make_plan(_) returned plan {
-    last reads_back(checked, entries) returned true
-      and checked == html
-      and identical(entries, plan.entries)
-  }
+// Nothing is saved but HTML that has been read back and found to be the planned tree, and the plan
+// is for the exports that the command line names.
+claim before save(html, options) {
+  (any cli.read<Options>(_, _, _, _, _) returned given { identical(given, options) })
+    and any read_exports(named) returned found {
+      identical(named, options.exports) and any make_plan(planned) returned plan {
+        identical(planned, found)
+          and last reads_back(checked, entries) returned true
+          and checked == html
+          and identical(entries, plan.entries)
+      }
+    }
 }
 
 claim never uses files except [files.read, save]
 
+fn read_exports(exports: [cli.File]) -> Collection {
+  // The collection has every link of every export.
+  claim if succeeds {
+    every file in exports {
+      any read_export(named) returned entries {
+        identical(named, file)
+          and every link in bookmarks.links_in(entries) { result.has_link(link) }
+      }
+    }
+  }
+
+  // It has no others.
+  claim if succeeds {
+    every each in result.links {
+      any read_export(named) returned entries {
+        (any file in exports { identical(named, file) })
+          and any link in bookmarks.links_in(entries) { identical(link, each.link) }
+      }
+    }
+  }
+
+  var found = Collection()
+  for file in exports { found.add("{file}", read_export(file)) }
+  found
+}
+
 fn read_export(file: cli.File) -> List<Entry> {
+  // The tree is read from the whole of this file.
+  claim if succeeds {
+    any io.read(path, _) returned contents {
+      path == file.path()
+        and any Tokenizer.decode(bytes) returned text {
+          bytes == contents and any reader.read_tree(source) returned tree {
+            source == text and identical(tree, result)
+          }
+        }
+    }
+  }
+
   contents = io.read(file.path())
   reader.read_tree(Tokenizer.decode(contents)) catch e {
     problem: Text = match e {
@@ -71,15 +114,13 @@ fn save(html: Str, options: Options) {
 }
 
 fn run(options: Options) {
-  var found = Collection()
   for file in options.exports {
     if io.is_same_file(file.path(), options.out.path()) {
       fail Failure { message: "{file} is an export, so it can't be the output" }
     }
-
-    found.add("{file}", read_export(file))
   }
 
+  found = read_exports(options.exports)
   plan = make_plan(found)
   html = writer.write_tree(plan.entries)
   if not reads_back(html, plan.entries) {
