@@ -39,6 +39,15 @@ claim before save(html, options) {
     }
 }
 
+// Each export has been found to be another file than the output.
+claim before save(_, options) {
+  every file in options.exports {
+    any io.is_same_file(export, out) returned is_same {
+      export == file.path() and out == options.out.path() and not is_same
+    }
+  }
+}
+
 claim never uses files except [files.read, save]
 
 fn read_exports(exports: [cli.File]) -> Collection {
@@ -105,6 +114,15 @@ fn reads_back(html: Str, entries: [Entry]) -> Bool {
 }
 
 fn save(html: Str, options: Options) {
+  // It writes this HTML to the output and does nothing else, and only overwrites on request.
+  claim never uses files except [io.save, io.save_new]
+  claim before io.save(path, bytes, _) {
+    options.replace and path == options.out.path() and bytes == html
+  }
+
+  claim before io.save_new(path, bytes, _) { path == options.out.path() and bytes == html }
+  claim if succeeds { io.save returned _ or io.save_new returned _ }
+
   if options.replace { return io.save(options.out.path(), html) }
 
   // With `--out *.html`, the shell would make the first export the output.
@@ -114,6 +132,18 @@ fn save(html: Str, options: Options) {
 }
 
 fn run(options: Options) {
+  // A run that succeeds has saved its one plan, and has printed the report on that plan.
+  claim make_plan.calls.size <= 1
+  claim if succeeds {
+    save returned _ and any make_plan(found) returned plan {
+      any report.describe(described_exports, described_plan) returned text {
+        identical(described_exports, found)
+          and identical(described_plan, plan)
+          and io.printed() == text.bytes
+      }
+    }
+  }
+
   for file in options.exports {
     if io.is_same_file(file.path(), options.out.path()) {
       fail Failure { message: "{file} is an export, so it can't be the output" }
@@ -134,6 +164,8 @@ fn run(options: Options) {
 }
 
 fn main() -> u8 {
+  claim if run failed _ { result == 1 }
+
   options = cli.read<Options>("bookmark-merger") catch e { return cli.report(e) }
   run(options) catch e {
     message: Text = match e {
