@@ -22,20 +22,20 @@ table WebScheme | default_port: Str {
 pub fn Address.new(written: Str) -> Address {
   claim result.written == written
 
-  (scheme_name, after_scheme) = written.cut_text("://")
-  if WebScheme.from_name(scheme_name.lower_ascii()) is some(scheme) and after_scheme is some(rest) {
-    return web_address(written, scheme, rest)
-  }
-
   // In a bookmarklet or a file's name, "?" and "%" may mean anything, so these have to match
   // exactly.
-  Address { written, key: written, is_tracked: false }
+  web_address(written) else Address { written, key: written, is_tracked: false }
 }
 
-fn web_address(written: Str, scheme: WebScheme, after_scheme: Str) -> Address {
-  (page, fragment) = after_scheme.cut('#')
+fn web_address(written: Str) -> Address? {
+  (scheme_name, after_colon) = written.cut(':')
+  scheme = try WebScheme.from_name(scheme_name.lower_ascii())
+  (page, fragment) = (try (try after_colon).strip_prefix("//")).cut('#')
   (location, query) = page.cut('?')
   (authority, path) = location.cut('/')
+
+  // A browser repairs these, and may then find another host or other segments than we would.
+  if authority.is_empty() or location.bytes.any(b => b is '\\' | '\t' | '\n' | '\r') { return none }
 
   var key = "{scheme.name}://{normalize_authority(authority, scheme)}", is_tracked = false
   key.add(url.remove_dot_segments(normalize_escapes("/{path else ""}")))
@@ -53,9 +53,16 @@ fn web_address(written: Str, scheme: WebScheme, after_scheme: Str) -> Address {
 
 // The host's case doesn't matter, but that of a user's name or password does.
 fn normalize_authority(authority: Str, scheme: WebScheme) -> Text {
-  trimmed = authority.strip_suffix(scheme.default_port) else authority
-  (user, some(host)) = trimmed.cut_last('@') else return trimmed.lower_ascii()
-  "{user}@{host.lower_ascii()}"
+  (user, some(host)) = authority.cut_last('@') else return normalize_host(authority, scheme)
+  "{user}@{normalize_host(host, scheme)}"
+}
+
+fn normalize_host(host_and_port: Str, scheme: WebScheme) -> Text {
+  lower = host_and_port.lower_ascii()
+  host = lower.strip_suffix(scheme.default_port) else return lower
+
+  // Only an IPv6 address has colons of its own.
+  if host.is_empty() or (host.has(':') and not host.ends_with("]")) { lower } else { host }
 }
 
 spec fn is_named(parameter: Str, name: Str) -> Bool {

@@ -7,6 +7,9 @@ test "spellings of one address are equivalent" {
     ("https://example.com?a=1", "https://example.com/?a=1"),
     ("https://example.com:443/", "https://example.com/"),
     ("http://[::1]:80/", "http://[::1]/"),
+    ("http://Ann:pw@X.org:80/", "http://Ann:pw@x.org/"),
+    ("http://x.org/a/%2e%2E/b", "http://x.org/b"),
+    (`http://x.org/?q=a\b&gclid=1`, `http://x.org/?q=a\b`),
     ("http://x.org/a/./b/../c", "http://x.org/a/c"),
     ("http://x.org/%7eann/%2f", "http://x.org/~ann/%2F"),
     ("http://x.org/café au lait", "http://x.org/caf%c3%a9%20au%20lait"),
@@ -39,6 +42,14 @@ test "addresses that a site could tell apart stay distinct" {
     ("http://x.org/?q=gclid", "http://x.org/"),
     ("http://x.org/?q=1%26gclid=2", "http://x.org/?q=1"),
     ("http://x.org/?gclid=1;page=2", "http://x.org/"),
+    // A browser takes a backslash for a slash, skips a third slash, and leaves out a tab.
+    (`http://x.org\A`, `http://x.org\a`),
+    (`http://x.org/a\b/../c`, "http://x.org/c"),
+    ("http:///x.org/../y.org", "http:///y.org"),
+    ("http://x.org/a/.\t./../b", "http://x.org/a/b"),
+    // The first of these leads nowhere, so it mustn't take the second's place.
+    ("http://x.org:8080:80/", "http://x.org:8080/"),
+    ("http://:80/x.org", "http:///x.org"),
     ("javascript:go('http://x.org/?gclid=1')", "javascript:go('http://x.org/')"),
     ("file:///a?gclid=1", "file:///a"),
   )
