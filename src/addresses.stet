@@ -1,5 +1,6 @@
 // Decides which addresses lead to the same page.
 import url
+import ./escapes { normalize_escapes }
 
 pub type Address {
   pub readonly written: Text,     // The address as an export has it.
@@ -85,36 +86,3 @@ fn is_tracking(parameter: Str) -> Bool {
   // Some sites separate parameters with semicolons, so such a value may hide one that matters.
   tracking_names.any(listed => listed == name) and not (value else "").has(';')
 }
-
-// Gives each byte one spelling, where its escaped and plain forms mean the same (RFC 3986, 6.2.2).
-fn normalize_escapes(text: Str) -> Text {
-  var normal = "", at = 0
-  while at < text.size {
-    if escaped_byte(text, at) is some(byte) {
-      if is_unreserved(byte) { normal.push_char(Char(byte)) } else { normal.add(escape(byte)) }
-      at += 3
-    } else {
-      byte = text[at]
-      if needs_escape(byte) { normal.add(escape(byte)) } else { normal.push_char(Char(byte)) }
-      at += 1
-    }
-  }
-
-  normal
-}
-
-fn escaped_byte(text: Str, at: Size) -> u8? {
-  if text.get(at) != '%' { return none }
-  digits = try text.bytes.slice(at + 1, at + 3)
-  u8.of(try digits.parse_digits(16))
-}
-
-fn escape(byte: u8) -> Text { "%{Int(byte).hex(2).upper_ascii()}" }
-
-fn is_unreserved(byte: u8) -> Bool {
-  byte.is_letter() or byte.is_digit() or byte is '-' | '.' | '_' | '~'
-}
-
-// Browsers escape most of these before they send them. A stray "%" is escaped so that it can't form
-// an escape with what follows it.
-fn needs_escape(byte: u8) -> Bool { byte > '~' or byte is ' ' | '"' | '<' | '>' | '%' }
