@@ -1,15 +1,17 @@
 // Decides which addresses lead to the same page.
 import url
 import ./escapes { normalize_escapes }
+import ./pages
 
 pub type Address {
   pub readonly written: Text,     // The address as an export has it.
   pub readonly key: Text,         // Two addresses are equivalent if their keys are equal.
   pub readonly is_tracked: Bool,  // Whether it has a tracking parameter.
 }
+  claim @key.bytes == pages.key_of(@written)
 
 // README.md lists these too.
-const tracking_names: List<Text> = [
+pub const tracking_names: List<Text> = [
   "utm_source", "utm_medium", "utm_campaign", "utm_term", "utm_content", "utm_id",
   "gclid", "dclid", "gbraid", "wbraid", "fbclid", "igshid", "msclkid", "twclid", "yclid",
   "mc_cid", "mc_eid", "_hsenc", "_hsmi", "mkt_tok",
@@ -29,6 +31,9 @@ pub fn Address.new(written: Str) -> Address {
 }
 
 fn web_address(written: Str) -> Address? {
+  claim (result is none) == (pages.parts_of(written) is none)
+  claim if result is some(address) { address.written == written }
+
   (scheme_name, after_colon) = written.cut(':')
   scheme = try WebScheme.from_name(scheme_name.lower_ascii())
   (page, fragment) = (try (try after_colon).strip_prefix("//")).cut('#')
@@ -38,27 +43,46 @@ fn web_address(written: Str) -> Address? {
   // A browser repairs these, and may then find another host or other segments than we would.
   if authority.is_empty() or location.bytes.any(b => b is '\\' | '\t' | '\n' | '\r') { return none }
 
+  spec parts = pages.parts_of(written)
+    else pages.Page { is_secure: false, site: [], path: [], parameters: [], fragment: none }
+  prove parts.site == authority.bytes and parts.is_secure == (scheme is :https)
+  prove parts.fragment == fragment?.bytes
+  prove (if parts.path.size == 0 { "/".bytes } else { parts.path }) == "/{path else ""}".bytes
+  prove parts.parameters == if query is some(text) { text.bytes.parts('&') } else { [] }
+  spec plain = pages.page_of(written)
+    else pages.Page { is_secure: false, site: [], path: [], parameters: [], fragment: none }
   var key = "{scheme.name}://{normalize_authority(authority, scheme)}", is_tracked = false
-  key.add(url.remove_dot_segments(normalize_escapes("/{path else ""}")))
+  key.add(url.remove_dot_segments(normalize_escapes("/{path else ""}"), escaped_dots: false))
+  prove key.bytes == pages.joined(pages.Page { ..plain, parameters: [], fragment: none })
   if query is some(text) {
     parameters = text.split('&').map(parameter => normalize_escapes(parameter))
     kept = without_tracking(parameters)
+    prove parameters.map(each => each.bytes)
+      == parts.parameters.map(each => escapes.normalized(each))
+    prove kept.map(each => each.bytes) == plain.parameters
+    prove kept.join("&").bytes == plain.parameters.join("&")
     is_tracked = kept.size < parameters.size
     if not kept.is_empty() { key.add("?{kept.join("&")}") }
   }
 
+  prove key.bytes == pages.joined(pages.Page { ..plain, fragment: none })
   if fragment is some(text) { key.add("#{normalize_escapes(text)}") }
+  prove key.bytes == pages.joined(plain)
 
   Address { written, key, is_tracked }
 }
 
 // The host's case doesn't matter, but that of a user's name or password does.
 fn normalize_authority(authority: Str, scheme: WebScheme) -> Text {
+  claim result.bytes == pages.plain_site(authority, scheme.default_port)
+
   (user, some(host)) = authority.cut_last('@') else return normalize_host(authority, scheme)
   "{user}@{normalize_host(host, scheme)}"
 }
 
 fn normalize_host(host_and_port: Str, scheme: WebScheme) -> Text {
+  claim result.bytes == pages.plain_host(host_and_port.bytes.lower_ascii(), scheme.default_port)
+
   lower = host_and_port.lower_ascii()
   host = lower.strip_suffix(scheme.default_port) else return lower
 
@@ -77,10 +101,15 @@ fn without_tracking(parameters: [Text]) -> List<Text> {
       or any name in tracking_names { is_named(parameter, name) }
   }
 
+  claim result.map(each => each.bytes)
+    == parameters.map(each => each.bytes).filter(each => not pages.is_ignored(each))
+
   parameters.filter(parameter => not is_tracking(parameter))
 }
 
 fn is_tracking(parameter: Str) -> Bool {
+  claim result == pages.is_ignored(parameter)
+
   (name, value) = parameter.cut('=')
 
   // Some sites separate parameters with semicolons, so such a value may hide one that matters.
