@@ -43,33 +43,50 @@ fn web_address(written: Str) -> Address? {
   // A browser repairs these, and may then find another host or other segments than we would.
   if authority.is_empty() or location.bytes.any(b => b is '\\' | '\t' | '\n' | '\r') { return none }
 
-  spec parts = pages.parts_of(written)
-    else pages.Page { is_secure: false, site: [], path: [], parameters: [], fragment: none }
-  prove parts.site == authority.bytes and parts.is_secure == (scheme is :https)
-  prove parts.fragment == fragment?.bytes
-  prove (if parts.path.size == 0 { "/".bytes } else { parts.path }) == "/{path else ""}".bytes
-  prove parts.parameters == if query is some(text) { text.bytes.parts('&') } else { [] }
-  spec plain = pages.page_of(written)
-    else pages.Page { is_secure: false, site: [], path: [], parameters: [], fragment: none }
-  var key = "{scheme.name}://{normalize_authority(authority, scheme)}", is_tracked = false
-  key.add(url.remove_dot_segments(normalize_escapes("/{path else ""}"), escaped_dots: false))
-  prove key.bytes == pages.joined(pages.Page { ..plain, parameters: [], fragment: none })
-  if query is some(text) {
-    parameters = text.split('&').map(parameter => normalize_escapes(parameter))
-    kept = without_tracking(parameters)
-    prove parameters.map(each => each.bytes)
-      == parts.parameters.map(each => escapes.normalized(each))
-    prove kept.map(each => each.bytes) == plain.parameters
-    prove kept.join("&").bytes == plain.parameters.join("&")
-    is_tracked = kept.size < parameters.size
-    if not kept.is_empty() { key.add("?{kept.join("&")}") }
-  }
+  parameters = normalize_parameters(query)
+  kept = without_tracking(parameters)
+  key = join_key(
+    scheme,
+    normalize_authority(authority, scheme),
+    normalize_path(path),
+    kept,
+    fragment,
+  )
+  Address { written, key, is_tracked: kept.size < parameters.size }
+}
 
-  prove key.bytes == pages.joined(pages.Page { ..plain, fragment: none })
+fn join_key(scheme: WebScheme, site: Str, path: Str, parameters: [Text], fragment: Str?) -> Text {
+  claim result.bytes == pages.joined(pages.Page {
+    is_secure: scheme is :https,
+    site,
+    path,
+    parameters: parameters.map(each => each.bytes),
+    fragment: if fragment is some(text) { some(escapes.normalized(text)) } else { none },
+  })
+
+  var key = "{scheme.name}://{site}{path}"
+  if not parameters.is_empty() { key.add("?{parameters.join("&")}") }
   if fragment is some(text) { key.add("#{normalize_escapes(text)}") }
-  prove key.bytes == pages.joined(plain)
+  key
+}
 
-  Address { written, key, is_tracked }
+// Escaped dots have become plain ones by the time that the segments are resolved.
+fn normalize_path(after_slash: Str?) -> Text {
+  claim result.bytes == pages.plain_path("/".bytes + (after_slash else "").bytes)
+
+  url.remove_dot_segments(normalize_escapes("/{after_slash else ""}"), escaped_dots: false)
+}
+
+fn normalize_parameters(query: Str?) -> List<Text> {
+  claim result.map(each => each.bytes)
+    == if query is some(text) {
+      text.bytes.parts('&').map(each => escapes.normalized(each))
+    } else {
+      []
+    }
+
+  text = query else return []
+  text.split('&').map(parameter => normalize_escapes(parameter))
 }
 
 // The host's case doesn't matter, but that of a user's name or password does.
