@@ -13,6 +13,7 @@ pub fn fold_links(copies: [Link]) -> Link {
   claim any each in copies { each.address == result.address }
   claim every each in copies { is_no_later(result.details.added, each.details.added) }
   claim any each in copies { each.details.added == result.details.added }
+  claim any each in copies { each.details.title == result.details.title }
 
   cleanest = copies.first_where(link => not link.address.is_tracked) else copies[0]
   details = fold_details(copies.map(link => link.details), titles.most_useful(copies))

@@ -1,9 +1,11 @@
 // Plans the result: one link for each distinct address, each in its best home.
+import ./addresses { Address }
 import ./bookmarks { Entry, Item, Link }
 import ./collection { Collection, FoundLink }
 import ./folders { Folders, merge_folders }
 import ./folding
 import ./homes { Rank, rank_folders }
+import ./pages
 
 // What became of one address.
 pub data Choice {
@@ -34,6 +36,64 @@ pub spec fn is_faithful(link: Link, found: [FoundLink]) -> Bool {
     }
 }
 
+// Each address has one choice, which has all of its copies and no others.
+pub spec fn are_complete(choices: [Choice], found: [FoundLink]) -> Bool {
+  (every each in found {
+    choices.count(choice => choice.link.address.key == each.link.address.key) == 1
+  })
+    and every choice in choices {
+      identical(
+        choice.copies,
+        found.filter(each => each.link.address.key == choice.link.address.key),
+      )
+    }
+}
+
+// The link's folder is one that it was in, and its title is one that it had.
+pub spec fn is_from_its_copies(choice: Choice, folders: Folders) -> Bool {
+  choice.copies.get(choice.kept) is some(kept)
+    and folders.id_by_source.get(kept.origin.parent) == some(choice.folder)
+    and any each in choice.copies { each.link.details.title == choice.link.details.title }
+}
+
+// The tree has one link to this link's page, whose date is no later. This goes by the addresses as
+// they were written, so it doesn't trust their keys.
+pub spec fn has_page_once(entries: [Entry], link: Link) -> Bool {
+  opaque
+  entries.count(entry => entry.item is :link(kept) and leads_to(kept, link.address)) == 1
+    and every entry in entries {
+      if entry.item is :link(kept) and leads_to(kept, link.address) {
+        folding.is_no_later(kept.details.added, link.details.added)
+      }
+    }
+}
+
+spec fn leads_to(link: Link, address: Address) -> Bool {
+  pages.is_same_page(link.address.written, address.written)
+}
+
+proof fn one_key_is_one_page(entries: [Entry], link: Link) {
+  require entries.count(entry => entry.item is :link(kept) and kept.address.key == link.address.key)
+    == 1
+  require every entry in entries {
+    if entry.item is :link(kept) and kept.address.key == link.address.key {
+      folding.is_no_later(kept.details.added, link.details.added)
+    }
+  }
+
+  claim has_page_once(entries, link)
+
+  prove every entry in entries {
+    if entry.item is :link(kept) {
+      leads_to(kept, link.address) == (kept.address.key == link.address.key)
+    }
+  } by {
+    if entry.item is :link(kept) {
+      pages.keys_tell_pages_apart(kept.address.written, link.address.written)
+    }
+  }
+}
+
 pub fn make_plan(found: Collection) -> Plan {
   // Every distinct address appears exactly once.
   claim every each in found.links {
@@ -46,12 +106,27 @@ pub fn make_plan(found: Collection) -> Plan {
     if entry.item is :link(link) { is_faithful(link, found.links) }
   }
 
+  claim every each in found.links { has_page_once(result.entries, each.link) } by {
+    one_key_is_one_page(result.entries, each.link)
+  }
+
+  // The report is made from the choices.
+  claim are_complete(result.choices, found.links)
+  claim every choice in result.choices { is_from_its_copies(choice, result.folders) }
+
   folders = merge_folders(found)
-  ranks = rank_folders(found, folders)
-  groups = found.links.group_by(each => each.link.address.key)
-  choices = groups.values().map(copies => choose(copies, folders, ranks))
+  choices = choose_all(found.links, folders, rank_folders(found, folders))
   is_needed = needed_folders(found, folders, choices)
   Plan { entries: lay_out(found, folders, is_needed, choices), folders, choices, is_needed }
+}
+
+fn choose_all(links: [FoundLink], folders: Folders, ranks: [Rank]) -> List<Choice> {
+  claim are_complete(result, links)
+  claim every choice in result { is_faithful(choice.link, links) }
+  claim every choice in result { is_from_its_copies(choice, folders) }
+
+  groups = links.group_by(each => each.link.address.key)
+  groups.values().map(copies => choose(copies, folders, ranks))
 }
 
 fn choose(copies: [FoundLink], folders: Folders, ranks: [Rank]) -> Choice {
@@ -59,6 +134,13 @@ fn choose(copies: [FoundLink], folders: Folders, ranks: [Rank]) -> Choice {
   claim any each in copies { each.link.details.added == result.link.details.added }
   claim every each in copies {
     folding.is_no_later(result.link.details.added, each.link.details.added)
+  }
+
+  claim identical(result.copies, copies) and is_from_its_copies(result, folders)
+
+  // No folder that it was in ranks before its home.
+  claim every each in copies {
+    ranks[result.folder] <= ranks[folders.id_by_source[each.origin.parent]]
   }
 
   homes = copies.map(each => folders.id_by_source[each.origin.parent])
