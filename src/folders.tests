@@ -1,3 +1,4 @@
+import ./generated { Exports, Page, Step, exports_of }
 import ./sketches { collect }
 
 // Lists each merged folder as the names that it had, after its parent's name.
@@ -52,4 +53,57 @@ test "folders that one export keeps apart aren't paired" {
 
 test "folders that have swapped places don't end up inside each other" {
   expect merged(["X[ a b Y[ c d ] ]", "Y[ c d X[ a b ] ]"]) == "/X=X X/Y=Y"
+}
+
+fn is_below(exports: Exports, folder: Size, above: Size) -> Bool {
+  folder == above or (folder != 0 and is_below(exports, exports.folders[folder].parent, above))
+}
+
+fn pages_in(exports: Exports, folder: Size, with_subfolders: Bool) -> Set<Page> {
+  links = exports.links.filter(link => {
+    link.folder == folder or (with_subfolders and is_below(exports, link.folder, folder))
+  })
+
+  Set.of(links.map(link => link.seen.page))
+}
+
+test "paired folders are from different exports, and do share most of their links" (
+  steps: List<Step>,
+) {
+  exports = exports_of(steps)
+  folders = merge_folders(exports.collect())
+  for pair in folders.pairs {
+    expect folders.id_by_source[pair.first] == folders.id_by_source[pair.second]
+    expect exports.folders[pair.first].export != exports.folders[pair.second].export
+    expect pair.shared >= 2 and pair.shared > pair.total - pair.shared
+    expect [false, true].any(with_subfolders => {
+      first = pages_in(exports, pair.first, with_subfolders)
+      second = pages_in(exports, pair.second, with_subfolders)
+      pair.shared == first.intersection(second).size and pair.total == first.union(second).size
+    })
+  }
+}
+
+test "folders with one path are merged, and no others without a reason" (steps: List<Step>) {
+  exports = exports_of(steps)
+  folders = merge_folders(exports.collect())
+  ids = folders.id_by_source
+
+  var related = UnionFind()
+  for pair in folders.pairs { _ = related.union(pair.first, pair.second) }
+  for a, first in exports.folders {
+    for b, second in exports.folders {
+      if first.path == second.path { expect ids[a] == ids[b] }
+      if first.path.last() != second.path.last() { continue }
+
+      are_toolbars = first.path.last() == :toolbar
+      if are_toolbars { expect ids[a] == ids[b] }
+      if are_toolbars or ids[first.parent] == ids[second.parent] { _ = related.union(a, b) }
+    }
+  }
+
+  for source, id in ids {
+    expect folders.all[id].sources.has(source)
+    expect related.find(source) == related.find(folders.all[id].sources[0])
+  }
 }

@@ -2,6 +2,7 @@
 // result without trusting the reader.
 import ./bookmarks { Link }
 import ./collection { Collection }
+import ./folders { Folders }
 import ./reader { read_tree }
 
 // There are few pages and names, so that exports often overlap.
@@ -119,4 +120,28 @@ pub fn folded(copies: [SourceLink]) -> Sighting {
   }
 
   best
+}
+
+// The path of the merged folder that a source folder became. folders.tests checks the merging.
+pub fn Exports.merged_path(self, merged: Folders, folder: Size) -> List<Name> {
+  first = merged.all[merged.id_by_source[folder]].sources[0]
+  if first == 0 { return [] }
+  source = @folders[first]
+  @merged_path(merged, source.parent) + source.path.last_items(1)
+}
+
+// Which of a page's copies README.md says is in its best home.
+pub fn Exports.best_placed(self, merged: Folders, copies: [SourceLink]) -> Size {
+  best = copies.find_min_by(each => {
+    path = @merged_path(merged, each.folder)
+    neighbors = @links.filter(link => @merged_path(merged, link.folder) == path)
+    (
+      -path.count(name => name is :work | :home | :tax),
+      path.count(name => name is :misc),
+      path.is_empty(),
+      Set.of(neighbors.map(link => link.seen.page)).size,
+    )
+  })
+
+  best else panic("a page has a copy")
 }

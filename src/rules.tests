@@ -61,6 +61,19 @@ test "a link ends in a folder that it was in" (steps: List<Step>) {
   }
 }
 
+test "a link ends in the most specific of its folders" (steps: List<Step>) {
+  exports = exports_of(steps)
+  plan = make_plan(exports.collect())
+  for page in Page.all {
+    for each in placed_links(page, plan.entries) {
+      copies = exports.copies_of(page)
+      home = copies[exports.best_placed(plan.folders, copies)].folder
+      expect each.folders.map(folder => folder.title).join("/")
+        == exports.merged_path(plan.folders, home).map(name => name.title).join("/")
+    }
+  }
+}
+
 test "the report has a line for each copy that was folded away" (steps: List<Step>) {
   exports = exports_of(steps)
   found = exports.collect()
