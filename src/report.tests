@@ -1,5 +1,8 @@
 import ./bookmarks
+import ./folders { Folders }
+import ./generated { Exports, Name, Page, Sighting, Step, exports_of, folded }
 import ./plan { make_plan }
+import ./reader
 import ./sketches { collect }
 
 fn report_on(exports: [Str]) -> Text {
@@ -35,3 +38,56 @@ test "the report has each pair of folders, each emptied folder and each duplicat
 expect report_on(["a"]) == "Read 1 link from 1 export, kept 1, and folded away 0 duplicates.\n"
 expect report_on(["a@{bookmarks.max_date} a"]).contains("(5138-11-16)")
 expect not report_on(["a|\u{1b}[2J a"]).has('\u{1b}')
+
+test "an address can't forge a line" {
+  var found = Collection()
+  for name in ["1.html", "2.html"] {
+    found.add(name, reader.read_tree(`<DL><A HREF="a&#10;    folded b&#13;c">`))
+  }
+
+  text = describe(found, make_plan(found))
+  expect text.lines().size == 6 and not text.has('\r')
+}
+
+fn shown_path(path: [Name]) -> Text { "/{path.map(name => name.title).join("/")}" }
+
+fn shown_link(seen: Sighting) -> Text {
+  date: Text = if seen.day is some(day) { "2020-01-0{day}" } else { "no date" }
+  "{seen.address()} \"{seen.title.text}\" ({date})"
+}
+
+fn expected_duplicates(exports: Exports, merged: Folders, page: Page) -> List<Text> {
+  copies = exports.copies_of(page)
+  if copies.size < 2 { return [] }
+
+  kept = exports.best_placed(merged, copies)
+  home = exports.merged_path(merged, copies[kept].folder)
+  var lines: List<Text> = ["  {shown_link(folded(copies))} is now in {shown_path(home)}"]
+  for at, each in copies {
+    fate = if at == kept { "kept  " } else { "folded" }
+    path = shown_path(exports.folders[each.folder].path)
+    lines.push("    {fate} {each.export}.html:{path}: {shown_link(each.seen)}")
+  }
+
+  lines
+}
+
+test "each duplicate's line has its own export, folder, address, title and date" (
+  steps: List<Step>,
+) {
+  exports = exports_of(steps)
+  found = exports.collect()
+  plan = make_plan(found)
+  text = describe(found, plan)
+
+  pages = Set.of(exports.links.map(link => link.seen.page)).keys()
+  expect (text.cut_text("\nDuplicates:\n").1 else "")
+    == pages
+      .flat_map(page => expected_duplicates(exports, plan.folders, page))
+      .map(line => "{line}\n")
+      .join("")
+
+  numbers = text.lines()[0].words().filter_map(word => word.trim_chars(",").to_int())
+  expect numbers
+    == [exports.links.size, exports.html.size, pages.size, exports.links.size - pages.size]
+}
