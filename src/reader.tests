@@ -38,6 +38,19 @@ test "an export's names, dates, descriptions and attributes are read" {
   ]
 }
 
+test "the comment and the security policy that browsers put at the top are accepted" {
+  source = """
+    <!DOCTYPE NETSCAPE-Bookmark-file-1>
+    <!-- This is an automatically generated file.
+         It will be read and overwritten.
+         DO NOT EDIT! -->
+    <meta http-equiv="Content-Security-Policy"
+          content="default-src 'self'; script-src 'none'; img-src data: *"></meta>
+    <DL><p><DT><A HREF="http://x.org/it's">It's</A></DL>
+    """
+  expect sketch(read_tree(source)) == "it's"
+}
+
 test "loose nesting is understood" {
   (source, expected) = each(
     ("<DL><H3>F</H3><DL><H3>G</H3><DL><A HREF=a></DL><A HREF=b></DL><A HREF=c>", "F[ G[ a ] b ] c"),
