@@ -96,6 +96,7 @@ pub spec fn key_of(address: [u8]) -> [u8] {
 pub proof fn keys_tell_pages_apart(first: [u8], second: [u8]) {
   claim (key_of(first) == key_of(second)) == is_same_page(first, second)
 
+  // Each key can be split back into its page, so equal keys have equal pages.
   key_has_the_page(first)
   key_has_the_page(second)
 }

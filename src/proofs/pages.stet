@@ -57,8 +57,6 @@ proof fn path_is_separable(path: [u8]) {
   escapes.adds_no_separator(whole, '\t')
   escapes.adds_no_separator(whole, '\n')
   escapes.adds_no_separator(whole, '\r')
-  prove is_location(normalized(whole))
-  prove normalized(whole).starts_with("/")
   resolving_adds_nothing(normalized(whole), "")
   resolving_keeps_the_root(normalized(whole), "")
 }
@@ -81,15 +79,10 @@ proof fn parameters_are_separable(parameters: [[u8]]) {
   prove every each in parameters {
     not normalized(each).has('&') and not normalized(each).has('#')
   } by {
+    // Neither separator comes out of an escape.
     escapes.adds_no_separator(each, '&')
     escapes.adds_no_separator(each, '#')
   }
-}
-
-proof fn query_splits_again(parameters: [[u8]]) {
-  require parameters.size > 0, are_separable(parameters)
-  claim parameters.join("&").parts('&') == parameters
-  claim not parameters.join("&").has('#')
 }
 
 proof fn joined_splits_again(page: Page) {
@@ -101,20 +94,11 @@ proof fn joined_splits_again(page: Page) {
   query = page.parameters.join("&")
   before_fragment = if page.parameters.size == 0 { location } else { location + ['?'] + query }
   rest = if page.fragment is some(text) { before_fragment + ['#'] + text } else { before_fragment }
-  if page.parameters.size > 0 { query_splits_again(page.parameters) }
 
   prove joined(page) == scheme + [':'] + ("//".bytes + rest)
   cut_join(scheme, ':', "//".bytes + rest)
-  prove scheme.lower_ascii() == scheme
   prove ("//".bytes + rest).strip_prefix("//") == some(rest)
-  prove is_location(location)
   prove not before_fragment.has('#')
-  cut_join(before_fragment, '#', page.fragment else [])
-  prove rest.cut('#').0 == before_fragment and rest.cut('#').1 == page.fragment
   cut_join(location, '?', query)
-  prove before_fragment.cut('?').0 == location
   prove location == page.site + ['/'] + page.path[1..]
-  cut_join(page.site, '/', page.path[1..])
-  prove location.cut('/').0 == page.site
-  prove not needs_repair(location)
 }
