@@ -92,18 +92,22 @@ class Collector(HTMLParser):
     def handle_decl(self, decl):
         self.tokens.append(Token.doctype(decl))
 
+    def check_value(self, name, value):
+        """Refuses a value with a "<" or a quote in it, unless it's properly quoted."""
+        unquoted = "".join(UNQUOTED_VALUE.findall(self.get_starttag_text()))
+        if NEEDS_QUOTES.search(unquoted) or swallows_a_tag(name, value):
+            raise self.broken_tag()
+
     def handle_starttag(self, tag, attrs):
-        unquoted = [name for name, _ in attrs] + UNQUOTED_VALUE.findall(self.get_starttag_text())
-        if (
-            "<" in tag
-            or "href" in tag
-            or NEEDS_QUOTES.search("".join(unquoted))
-            or any(swallows_a_tag(name, value) for name, value in attrs if value and "<" in value)
-        ):
+        if "<" in tag or "href" in tag:
             raise self.broken_tag()
 
         attributes = {}
         for name, value in attrs:
+            if NEEDS_QUOTES.search(name):
+                raise self.broken_tag()
+            if value and ("<" in value or '"' in value or "'" in value):
+                self.check_value(name, value)
             attributes.setdefault(name, decode_attribute(value or ""))
         self.tokens.append(Token.start(Tag(tag, attributes)))
 
@@ -116,7 +120,7 @@ class Collector(HTMLParser):
             raise self.broken_tag()
 
         # A link's tag that has lost its start is text too. Browsers escape any ">" in a title.
-        if rest := ADDRESS_ATTRIBUTE.search(data, 0, data.rfind(">") + 1):
+        if ">" in data and (rest := ADDRESS_ATTRIBUTE.search(data, 0, data.rfind(">"))):
             line, _ = self.getpos()
             raise BrokenTag(line + data.count("\n", 0, rest.start()))
 
