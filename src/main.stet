@@ -164,7 +164,9 @@ fn run(options: Options) {
 }
 
 fn main() -> u8 {
+  // A valid command line only exits with 0 after a run that succeeded.
   claim if run failed _ { result == 1 }
+  claim if result == 0 { run returned _ or cli.read<Options> failed _ }
 
   options = cli.read<Options>("bookmark-merger") catch e { return cli.report(e) }
   run(options) catch e {
