@@ -15,7 +15,7 @@
 
 ## Other rules
 - A file has to have the bookmark doctype or a DL list. Missing and extra list tags are tolerated, so a file that's cut off between two tags is read as far as it goes.
-- A tag that's cut off or has a stray quote could hide a link, so the run stops, names its line and saves nothing. That includes a value with no quotes around it that has a `<` or a quote, and a quoted value that has one of the format's own tags (A, H3, DL, DT or DD). A `javascript:` or `data:` address on one line may have those.
+- A tag that's cut off or has a stray quote could hide a link, so the run stops, names its line and saves nothing. That includes a value with no quotes around it that has a `<` or a quote, and a quoted value that has one of the format's own tags (A, H3, DL, DT or DD). A `javascript:` or `data:` address on one line may have those. Text with `href=` and then an unescaped `>` counts as a tag that has lost its start.
 - A comment with one of those tags in it stops the run in the same way, even if a link was commented out on purpose, since a `<!--` in a title looks the same.
 - If a file has more `<A` tags than html.parser found, for any other reason, the run stops too, but names no line.
 - Exports are read as UTF-8, as UTF-16 if they have its byte-order mark, or else in the encoding that they declare. No encoding is guessed. The output is UTF-8.
