@@ -67,6 +67,15 @@ test "loose nesting is understood" {
   expect sketch(read_tree(source)) == expected
 }
 
+test "a live bookmark with no site is a link to its feed" {
+  (attributes, expected) = each(
+    (`FEEDURL="feed"`, "feed"),
+    (`HREF="" FEEDURL="feed"`, "feed"),
+    (`FEEDURL="feed" HREF="site"`, "site"),
+  )
+  expect sketch(read_tree("<DL><DT><A {attributes}>News</A></DL>")) == expected
+}
+
 test "another kind of file is refused" {
   expect read_tree(each("", `{"roots": []}`, "<!DOCTYPE html><a href=a>A</a>")) fails NotAnExport {}
 }

@@ -52,6 +52,26 @@ test "a broken tag is refused, with its line" {
   expect Tokenizer.tokenize("<DL>\n{broken}") fails BrokenTag { line: 2 }
 }
 
+test "an address in a garbled tag is refused, with its line" {
+  garbled = each(
+    `<A HRF="http://a/">A</A>`,
+    `<A HREF http://a/>A</A>`,
+    `<A >REF="http://a/">A</A>`,
+    `<AREF="http://a/">A</A>`,
+    `<B HREF="http://a/">A</A>`,
+    `<DT A HREF="http://a/">A</A>`,
+    `</A HREF="http://a/">A</A>`,
+    `<!A HREF="http://a/">A</A>`,
+    `<A HREF="http://a/" HREF="http://b/">B</A>`,
+  )
+  expect Tokenizer.tokenize("<DL>\n{garbled}") fails BrokenTag { line: 2 }
+}
+
+test "a bookmarklet that has lost its quote can't swallow the next link" {
+  source = `<DL><DT><A HREF="javascript:go()>Go</A><DT><A HREF=b>12" > 1 foot</A>`
+  expect Tokenizer.tokenize(source) fails BrokenTag { line: 1 }
+}
+
 test "a comment that hides a link or a folder is refused, with its line" {
   hidden = each("<A HREF=b>", "<a\nhref=b>", "</A>", "<H3>F", "<DL>", "</DL>")
   expect Tokenizer.tokenize("<DL>\n<!-- \n{hidden} -->") fails HiddenTag { line: 2 }
