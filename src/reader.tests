@@ -151,7 +151,7 @@ table Quoting | mark: Str {
 type Hazards = List<Hazard> where it.size <= 2
 
 // Links may be cut off after their address, and then lack their title.
-data RoughLink { quoting: Quoting, title: Hazards, is_cut_off: Bool }
+data RoughLink { quoting: Quoting, title: Hazards, is_cut_off: Bool, is_bookmarklet: Bool = false }
 
 fn rough_html(address: Str, link: RoughLink) -> Text {
   start = "<DT><A HREF={link.quoting.mark}{address}"
@@ -160,7 +160,10 @@ fn rough_html(address: Str, link: RoughLink) -> Text {
 }
 
 fn expect_all_or_refusal(links: [RoughLink]) {
-  addresses = List.filled_by(links.size, at => "{sketches.site}{at}")
+  addresses = List.filled_by(links.size, at => {
+    "{if links[at].is_bookmarklet { "javascript:" } else { sketches.site }}{at}"
+  })
+
   html = List.filled_by(links.size, at => rough_html(addresses[at], links[at])).join("")
   entries = read_tree("<DL>{html}</DL>") catch _ {
     expect links.any(link => link.is_cut_off or not link.title.is_empty())
@@ -186,5 +189,50 @@ test "no two titles can hide the link between them" {
         expect_all_or_refusal(titles.map(title => RoughLink { quoting, title, is_cut_off: false }))
       }
     }
+  }
+}
+
+test "no title can close the address of a cut-off link before it" {
+  (first, second) = (each(Quoting.all), each(Quoting.all))
+  is_bookmarklet = each(false, true)
+  for closing in Hazard.all {
+    expect_all_or_refusal([
+      RoughLink { quoting: first, title: [], is_cut_off: true, is_bookmarklet },
+      RoughLink { quoting: second, title: [closing, :tag_end], is_cut_off: false },
+    ])
+  }
+}
+
+// Each way to lose, add or change one character.
+fn slips_in(text: Str) -> List<Text> {
+  var slips = List<Text>()
+  for at in 0..text.size {
+    for typo in ["", "x", " ", "\n", "<", ">", "/", "!", "?", "=", `"`, "'", "\u{0}"] {
+      slips.push("{text[..at]}{typo}{text[at..]}")
+      slips.push("{text[..at]}{typo}{text[at + 1..]}")
+    }
+  }
+
+  slips
+}
+
+test "no slip in the markup around an address loses a link" {
+  quote = each(`"`, "'")
+  address = each("http://x.org/?b=2", "javascript:go()")
+  before = "</A><DT><A HREF={quote}"
+  after = "{quote} ADD_DATE={quote}1{quote}>B</A><DT>"
+  damaged = slips_in(before).map(slip => slip + address + after)
+    + slips_in(after).map(slip => before + address + slip)
+
+  for middle in damaged {
+    entries = read_tree(`<DL><DT><A HREF="a">A` + middle + `<A HREF="c">C</A></DL>`) catch _ {
+      expect middle != before + address + after
+      continue
+    }
+
+    // A typo just inside the quotes is a part of the address.
+    read = entries.filter_map(each => if each.item is :link(link) { some(link) } else { none })
+    expect read.size == 3 and read[1].address.written.contains(address)
+    expect read[0].address.written == "a" and read[2].address.written == "c"
   }
 }
