@@ -15,11 +15,12 @@
 
 ## Other rules
 - A file has to have the bookmark doctype or a DL list. Missing and extra list tags are tolerated, so a file that's cut off between two tags is read as far as it goes.
-- A tag that's cut off or has a stray quote could hide a link, so the run stops, names its line and saves nothing. That includes a value with no quotes around it that has a `<` or a quote, and a quoted value that has one of the format's own tags (A, H3, DL, DT or DD). A `javascript:` or `data:` address on one line may have those. Text with `href=` and then an unescaped `>` counts as a tag that has lost its start.
+- A tag that's cut off or has a stray quote could hide a link, so the run stops, names its line and saves nothing. That includes a value with no quotes around it that has a `<` or a quote, and a quoted value that has one of the format's own tags (A, H3, DL, DT or DD). A `javascript:` or `data:` address on one line may have those, except for a row (`<DT><A` or `<DT><H3`) with no `<DL>` before it in the address.
+- A garbled tag stops the run too: an HREF on anything but A, LINK or BASE, an HREF with no value or with two, and an A that has other attributes than NAME and ID but no HREF or FEEDURL. So does an unescaped `>` in text, after `href=` or in an anchor with no HREF.
 - A comment with one of those tags in it stops the run in the same way, even if a link was commented out on purpose, since a `<!--` in a title looks the same.
 - If a file has more `<A` tags than html.parser found, for any other reason, the run stops too, but names no line.
 - Exports are read as UTF-8, as UTF-16 if they have its byte-order mark, or else in the encoding that they declare. No encoding is guessed. The output is UTF-8.
-- An anchor with no address isn't a link. Separators, and markup inside titles, are dropped, and runs of spaces in a title become one.
+- A live bookmark with no site becomes a link to its feed. An anchor with neither isn't a link. Separators, and markup inside titles, are dropped, and runs of spaces in a title become one.
 - A date that's missing, zero, negative or not a number counts as unknown. One that would be after the year 5138 is taken to be in milliseconds or microseconds.
 - The descriptions and tags of all copies are pooled. Any other attribute, such as an icon or a keyword, keeps its first value that isn't empty. A folder keeps its earliest date too.
 - A web address that a browser would have to repair has to match exactly: one with no host, or with a backslash, a tab or a line break before its query.

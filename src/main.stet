@@ -95,7 +95,7 @@ fn read_export(file: cli.File) -> List<Entry> {
       reader.NotAnExport(_) => "this isn't an HTML bookmark export"
       reader.MissedLinks(_) => "some of its links couldn't be read"
       tokens.UnknownEncoding(_) => "this isn't UTF-8, or in an encoding that it declares"
-      tokens.BrokenTag(tag) => "line {tag.line}: a tag is cut off or has a stray quote"
+      tokens.BrokenTag(tag) => "line {tag.line}: a tag is cut off, is garbled or has a stray quote"
       tokens.HiddenTag(comment) => "line {comment.line}: a comment hides some of the bookmarks"
       glue.LibraryError(error) => "html.parser can't read it: {error.message}"
     }

@@ -52,7 +52,7 @@ test "nothing is saved if an export can't be read" with scenarios {
     expect run_command("laptop latin -o all")
       == failure("latin: this isn't UTF-8, or in an encoding that it declares")
     expect run_command("laptop cut -o all")
-      == failure("cut: line 2: a tag is cut off or has a stray quote")
+      == failure("cut: line 2: a tag is cut off, is garbled or has a stray quote")
     expect read_file("all") is none
   })
 }

@@ -17,9 +17,10 @@ pub spec data Sighting { address: [u8], added: Int? }
 // Every anchor that has an address is a link, wherever it stands.
 pub spec fn sighting_in(token: Token) -> Sighting? {
   :start(tag) = token else return none
-  href = try tag.attributes.get("href")
-  if tag.name != "a" or href.trim().is_empty() { return none }
-  Sighting { address: href.trim(), added: parse_date(tag.attributes.get("add_date") else "") }
+  site = (tag.attributes.get("href") else "").trim()
+  address = if site.is_empty() { (tag.attributes.get("feedurl") else "").trim() } else { site }
+  if tag.name != "a" or address.is_empty() { return none }
+  Sighting { address, added: parse_date(tag.attributes.get("add_date") else "") }
 }
 
 pub spec fn sightings_in(entries: [Entry]) -> [Sighting] {
@@ -135,10 +136,9 @@ fn Builder.start_tag(edit self, tag: Tag) {
       @draft = Draft { address: none, details: details_of(tag) }
     }
     "a" => {
-      href = tag.attributes.get("href")?.trim() else return
-      if href.is_empty() { return }
+      address = address_of(tag) else return
       @finish_item()
-      @draft = Draft { address: Address(href), details: details_of(tag) }
+      @draft = Draft { address, details: details_of(tag) }
     }
     "dl" => {
       follows_heading = @draft is some(draft) and draft.address is none
@@ -195,6 +195,16 @@ fn Builder.finish_item(edit self) {
   }
 
   @entries.push(Entry { depth: @depth, item })
+}
+
+// A live bookmark may only have the address of its feed.
+fn address_of(anchor: Tag) -> Address? {
+  for name in ["href", "feedurl"] {
+    written = (anchor.attributes.get(name) else "").trim()
+    if not written.is_empty() { return Address(written) }
+  }
+
+  none
 }
 
 fn details_of(tag: Tag) -> Details {

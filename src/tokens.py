@@ -11,6 +11,8 @@ COMPLETE_REFERENCE = re.compile(r"&(?:#[0-9]+|#[xX][0-9a-fA-F]+|([a-zA-Z][a-zA-Z
 NEEDS_QUOTES = re.compile("[<\"']")
 UNQUOTED_VALUE = re.compile(r"""=+\s*(?:"[^"]*"|'[^']*'|([^\s>]*))""")
 BOOKMARK_TAG = re.compile(r"</?(?:a|h3|dl|dt|dd)[\s/>]", re.IGNORECASE)
+LIST_TAG = re.compile(r"<dl[\s>]", re.IGNORECASE)
+BOOKMARK_ROW = re.compile(r"<dt>\s*<(?:a|h3)[\s>]", re.IGNORECASE)
 ADDRESS_ATTRIBUTE = re.compile(r"href\s*=", re.IGNORECASE)
 DECLARED_ENCODING = re.compile(rb"<meta\s[^<>]*charset\s*=\s*[\"']?([\w-]+)", re.IGNORECASE)
 
@@ -48,16 +50,30 @@ def decode_attribute(value):
 
 
 def swallows_a_tag(name, value):
-    """Whether a value has run on past a missing quote. A bookmarklet may have tags of its own."""
+    """Whether a value has run on past a missing quote."""
     if name == "href" and value.lower().startswith(("javascript:", "data:")) and "\n" not in value:
-        return False
+        # A bookmarklet may have tags of its own, but a row belongs to the list that it's in.
+        row = BOOKMARK_ROW.search(value)
+        return row is not None and not LIST_TAG.search(value, 0, row.start())
     return BOOKMARK_TAG.search(value) is not None
+
+
+def strands_an_address(tag, attrs):
+    """Whether a tag looks like a link's, but may have an address where it wouldn't be read."""
+    names = {name for name, _ in attrs}
+    addresses = {value for name, value in attrs if name == "href"}
+    if tag != "a":
+        return "href" in tag or "=" in tag or ("href" in names and tag not in ("base", "link"))
+    if addresses:
+        return len(addresses) > 1 or None in addresses
+    return "feedurl" not in names and not names <= {"id", "name"}
 
 
 class Collector(HTMLParser):
     def __init__(self):
         super().__init__()
         self.tokens = []
+        self.is_in_empty_anchor = False
 
     def broken_tag(self):
         line, _ = self.getpos()
@@ -67,8 +83,9 @@ class Collector(HTMLParser):
         """Does nothing, so that a "<script>" in a title can't hide the links that follow it."""
 
     def check_closed(self, start, end):
-        """Refuses markup that lacks its ">", and so runs on to the end of the next tag."""
-        if self.rawdata.find("<", start + 1, max(end, 0)) >= 0:
+        """Refuses markup that has run on to the end of the next tag, or was once a link's tag."""
+        inside = self.rawdata[start + 1 : max(end, 0)]
+        if "<" in inside or ADDRESS_ATTRIBUTE.search(inside):
             raise self.broken_tag()
         return end
 
@@ -99,7 +116,7 @@ class Collector(HTMLParser):
             raise self.broken_tag()
 
     def handle_starttag(self, tag, attrs):
-        if "<" in tag or "href" in tag:
+        if "<" in tag or strands_an_address(tag, attrs):
             raise self.broken_tag()
 
         attributes = {}
@@ -110,13 +127,15 @@ class Collector(HTMLParser):
                 self.check_value(name, value)
             attributes.setdefault(name, decode_attribute(value or ""))
         self.tokens.append(Token.start(Tag(tag, attributes)))
+        self.is_in_empty_anchor = tag == "a" and not attributes.get("href")
 
     def handle_endtag(self, tag):
+        self.is_in_empty_anchor = False
         self.tokens.append(Token.end(tag))
 
     def handle_data(self, data):
-        # The parser passes a tag that it can't read as text.
-        if re.match("<[a-zA-Z]", data):
+        # The parser passes a tag that it can't read as text, and the rest of one that ended early.
+        if re.match("<[a-zA-Z]", data) or (self.is_in_empty_anchor and ">" in data):
             raise self.broken_tag()
 
         # A link's tag that has lost its start is text too. Browsers escape any ">" in a title.

@@ -7,7 +7,7 @@ pub data Tag { name: Text, attributes: Map<Text, Text> }
 
 pub type Token = doctype(Text) | start(Tag) | end(Text) | text(Text)
 
-// A tag that's cut off or has a stray quote. It may have swallowed a link, or a part of one.
+// A tag that's cut off, is garbled or has a stray quote. It may hide a link, or a part of one.
 pub data BrokenTag { line: Int }
 
 // A comment that has a link's or a folder's tag in it. It may only be a title with "<!--" in it.

@@ -3,12 +3,13 @@ fn start(name: Str, attributes: List<(Text, Text)> = []) -> Token {
 }
 
 test "tags, attributes and text are split apart" {
-  expect Tokenizer.tokenize(`<!DOCTYPE x><!-- <b> --><A HREF='u' Href=v FOLDED>Q &amp; A</A>`) == [
-    :doctype("DOCTYPE x"),
-    start("a", [("href", "u"), ("folded", "")]),
-    :text("Q & A"),
-    :end("a"),
-  ]
+  expect Tokenizer.tokenize(`<!DOCTYPE x><!-- <b> --><A HREF='u' ID=v Id=w FOLDED>Q &amp; A</A>`)
+    == [
+      :doctype("DOCTYPE x"),
+      start("a", [("href", "u"), ("id", "v"), ("folded", "")]),
+      :text("Q & A"),
+      :end("a"),
+    ]
 }
 
 test "an attribute's references are decoded once, and only if they're whole" {
@@ -84,6 +85,16 @@ test "a value may have tags in it, if they can't have been bookmarks" {
     "http://x.org/?q=<abbr>",
   )
   expect Tokenizer.tokenize("<a href=\"{address}\">") == [start("a", [("href", address)])]
+}
+
+test "markup that can't have been a bookmark is accepted" {
+  source = each(
+    `<LINK REL="icon" HREF="icon.png">`,
+    `<A NAME="top">Top</A> > 1`,
+    `<A HREF="" ADD_DATE="1">Nowhere</A>`,
+    `<A HREF="a" HREF="a">The <a> tag</A>`,
+  )
+  expect not Tokenizer.tokenize(source).is_empty()
 }
 
 test "a title may be about links" {
