@@ -76,6 +76,11 @@ test "a live bookmark with no site is a link to its feed" {
   expect sketch(read_tree("<DL><DT><A {attributes}>News</A></DL>")) == expected
 }
 
+test "the description of an anchor with no address isn't given to the link before it" {
+  entries = read_tree(`<DL><DT><A HREF="a">A</A><DT><A HREF="">Gone</A><DD>Don't use</DL>`)
+  expect entries == read_tree(`<DL><DT><A HREF="a">A</A></DL>`)
+}
+
 test "another kind of file is refused" {
   expect read_tree(each("", `{"roots": []}`, "<!DOCTYPE html><a href=a>A</a>")) fails NotAnExport {}
 }
