@@ -129,6 +129,35 @@ test "tags in any order give a proper tree, with every link and folder" (pieces:
   }
 }
 
+table RowKind | start: Str         | end: Str | is_kept: Bool {
+  link        | "<DT><A HREF=a>"   | "</A>"   | true
+  open_link   | "<DT><A HREF=a>"   | ""       | true
+  heading     | "<DT><H3>"         | "</H3>"  | true
+  no_address  | `<DT><A HREF="">`  | "</A>"   | false
+  target      | "<DT><A NAME=top>" | "</A>"   | false
+  plain_text  | "<DT>"             | ""       | false
+  separator   | "<HR>"             | ""       | false
+}
+
+test "each item has the title and the description of its own row" (rows: List<(RowKind, Bool)>) {
+  var html = "<DL>", expected = List<(Text, Text)>()
+  for at, row in rows {
+    (kind, has_note) = row
+    html.add("{kind.start}title {at}{kind.end}\n")
+    if has_note { html.add("<DD>note {at}\n") }
+    if kind.is_kept {
+      expected.push(("title {at}", if has_note { "note {at}" } else { "" }))
+    }
+  }
+
+  items = read_tree(html).map(entry => match entry.item {
+    :link(link) => copy link.details
+    :folder(details) => copy details
+  })
+
+  expect items.map(details => (copy details.title, copy details.description)) == expected
+}
+
 // What a program that doesn't escape its titles might leave in one.
 table Hazard   | html: Str {
   comment      | "<!--"
