@@ -108,7 +108,12 @@ fn marks_an_export(token: Token) -> Bool {
 type Field = title | description
 
 // A folder or a link whose text is still being read.
-type Draft { address: Address?, details: Details, open_field: Field? = :title }
+type Draft {
+  address: Address?,
+  details: Details,
+  open_field: Field? = :title,
+  has_row_ended: Bool = false,  // A folder may still get its list, but any more text is another's.
+}
 
 type Builder {
   entries: List<Entry> = [],
@@ -147,7 +152,7 @@ fn Builder.start_tag(edit self, tag: Tag) {
       if follows_heading { @depth += 1 }
     }
     "dd" => @open_field(:description)
-    "dt" => @open_field(none)
+    "dt" => if edit @draft is some(draft) { draft.has_row_ended = true }
     "br" => @add_text("\n")
     "hr" | "h1" => @finish_item()
     else => {}
@@ -171,6 +176,7 @@ fn Builder.open_field(edit self, field: Field?) {
 
 fn Builder.add_text(edit self, text: Str) {
   edit draft = @draft else return
+  if draft.has_row_ended { return }
   field = draft.open_field else return
   match field {
     :title => draft.details.title.add(text)
