@@ -81,6 +81,11 @@ test "the description of an anchor with no address isn't given to the link befor
   expect entries == read_tree(`<DL><DT><A HREF="a">A</A></DL>`)
 }
 
+test "a date that only starts with a number is unknown" {
+  expect read_tree("<DL><A HREF=a ADD_DATE={each("12.03.2021", "1.7E+09")}>")
+    == read_tree("<DL><A HREF=a>")
+}
+
 test "another kind of file is refused" {
   expect read_tree(each("", `{"roots": []}`, "<!DOCTYPE html><a href=a>A</a>")) fails NotAnExport {}
 }
