@@ -229,6 +229,12 @@ fn is_other_attribute(name: Str) -> Bool {
 
 // Some programs write a fraction, or count in milliseconds or microseconds.
 fn parse_date(text: Str) -> Date? {
+  // Only a number is a date, since a part of anything else would be earlier than every real one.
+  claim if result is not none {
+    text.trim().bytes.count(b => b == '.') <= 1
+      and every b in text.trim().bytes { b is '0'..='9' | '.' | '+' | '-' }
+  }
+
   (whole, _) = text.trim().cut('.')
   var number = try whole.to_int()
   while number > bookmarks.max_date { number /= 1000 }

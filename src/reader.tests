@@ -275,3 +275,10 @@ test "no slip in the markup around an address loses a link" {
     expect read[0].address.written == "a" and read[2].address.written == "c"
   }
 }
+
+test "a date is read exactly, in any unit" (seconds: bookmarks.Date) {
+  // Before March 1973, milliseconds can't be told from seconds.
+  unit = each("", ".25", "999", "999999")
+  if unit.starts_with("9") and seconds < 100_000_000 { return }
+  expect parse_date("{seconds}{unit}") == seconds
+}
