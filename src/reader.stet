@@ -235,7 +235,8 @@ fn parse_date(text: Str) -> Date? {
       and every b in text.trim().bytes { b is '0'..='9' | '.' | '+' | '-' }
   }
 
-  (whole, _) = text.trim().cut('.')
+  (whole, fraction) = text.trim().cut('.')
+  if not (fraction else "").bytes.all(b => b.is_digit()) { return none }
   var number = try whole.to_int()
   while number > bookmarks.max_date { number /= 1000 }
   Date.of(number)
