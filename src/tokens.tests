@@ -117,3 +117,17 @@ test "an encoding isn't guessed" {
   head = each("", declaring("UTF-8"), declaring("nonsense"), declaring("base64"))
   expect Tokenizer.decode(concat([head, [0xe9]])) fails UnknownEncoding {}
 }
+
+test "a declared encoding means what it does to a browser" {
+  (encoding, bytes, text): (Str, List<u8>, Str) = each(
+    ("ISO-8859-1", [0x92], "’"),
+    ("Shift_JIS", [0x87, 0x40], "①"),
+    ("ISO-2022-JP", [0x1b, '$', 'B', 'F', '|', 0x1b, '(', 'B'], "日"),
+  )
+  expect Tokenizer.decode(concat([declaring(encoding), bytes])) == declaring(encoding) + text
+}
+
+test "one bad byte doesn't turn a file that's marked as UTF-8 into another encoding" {
+  contents = concat(["\u{feff}", declaring("Windows-1252"), "é", [0xff]])
+  expect Tokenizer.decode(contents) fails UnknownEncoding {}
+}
