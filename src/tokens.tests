@@ -131,3 +131,35 @@ test "one bad byte doesn't turn a file that's marked as UTF-8 into another encod
   contents = concat(["\u{feff}", declaring("Windows-1252"), "é", [0xff]])
   expect Tokenizer.decode(contents) fails UnknownEncoding {}
 }
+
+// What follows the declaration, or none if the file is refused.
+fn decoded_as(encoding: Str, bytes: [u8], mark: Str = "") -> Text? {
+  text = Tokenizer.decode(concat([mark, declaring(encoding), bytes])) catch _ { return none }
+  text.strip_prefix(declaring(encoding)) else panic("the declaration is ASCII")
+}
+
+test "each name that browsers take for a Windows encoding reads as that encoding" {
+  (name, windows_name) = each(
+    ("US-ASCII", "cp1252"),
+    ("ISO-8859-1", "cp1252"),
+    ("latin1", "cp1252"),
+    ("ISO-8859-9", "cp1254"),
+    ("ISO-8859-11", "cp874"),
+    ("TIS-620", "cp874"),
+    ("Shift_JIS", "cp932"),
+    ("EUC-KR", "cp949"),
+    ("GB2312", "gb18030"),
+    ("GBK", "gb18030"),
+  )
+  for first in 0x80..=0xff {
+    for second in [0x41, 0x60, 0xa4] {
+      bytes = [u8(first), u8(second)]
+      expect decoded_as(name, bytes) == decoded_as(windows_name, bytes)
+    }
+  }
+}
+
+test "a file that's marked as UTF-8 is that or is refused, whatever it declares" (bytes: List<u8>) {
+  encoding = each("UTF-8", "ISO-8859-1", "Shift_JIS", "ISO-2022-JP")
+  expect decoded_as(encoding, bytes, mark: "\u{feff}") == bytes.into_text()
+}
