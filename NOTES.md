@@ -19,7 +19,7 @@
 - A garbled tag stops the run too: an HREF on anything but A, LINK or BASE, an HREF with no value or with two, and an A that has other attributes than NAME and ID but no HREF or FEEDURL. So does an unescaped `>` in text, after `href=` or in an anchor with no HREF.
 - A comment with one of those tags in it stops the run in the same way, even if a link was commented out on purpose, since a `<!--` in a title looks the same.
 - If a file has more `<A` tags than html.parser found, for any other reason, the run stops too, but names no line.
-- Exports are read as UTF-8, as UTF-16 if they have its byte-order mark, or else in the encoding that they declare. No encoding is guessed. The output is UTF-8.
+- An export with a byte-order mark is read as that says, in UTF-8 or UTF-16. Any other is read as UTF-8, or else in the encoding that it declares, as browsers take that name: ISO-8859-1 means Windows-1252. No encoding is guessed. The output is UTF-8.
 - A live bookmark with no site becomes a link to its feed. An anchor with neither isn't a link, and its title and description are dropped. Separators, and markup inside titles, are dropped, and runs of spaces in a title become one.
 - A date that's missing, zero, negative or not a number counts as unknown. One that would be after the year 5138 is taken to be in milliseconds or microseconds.
 - The descriptions and tags of all copies are pooled. Any other attribute, such as an icon or a keyword, keeps its first value that isn't empty. A folder keeps its earliest date too.

@@ -16,18 +16,52 @@ BOOKMARK_ROW = re.compile(r"<dt>\s*<(?:a|h3)[\s>]", re.IGNORECASE)
 ADDRESS_ATTRIBUTE = re.compile(r"href\s*=", re.IGNORECASE)
 DECLARED_ENCODING = re.compile(rb"<meta\s[^<>]*charset\s*=\s*[\"']?([\w-]+)", re.IGNORECASE)
 
+# Browsers read each of these as the larger encoding that Windows wrote under its name.
+LARGER_ENCODINGS = {
+    "ascii": "cp1252",
+    "iso8859-1": "cp1252",
+    "iso8859-9": "cp1254",
+    "iso8859-11": "cp874",
+    "tis-620": "cp874",
+    "shift_jis": "cp932",
+    "euc_kr": "cp949",
+    "gb2312": "gb18030",
+    "gbk": "gb18030",
+}
+
+
+def declared_encoding(contents):
+    match = DECLARED_ENCODING.search(contents)
+    if not match:
+        return None
+    try:
+        name = codecs.lookup(match.group(1).decode("ascii")).name
+    except LookupError:
+        return None
+    return LARGER_ENCODINGS.get(name, name)
+
+
+def encodings_to_try(contents):
+    if contents.startswith((codecs.BOM_UTF16_LE, codecs.BOM_UTF16_BE)):
+        return ["utf-16"]
+    if contents.startswith(codecs.BOM_UTF8):
+        return ["utf-8-sig"]
+
+    declared = declared_encoding(contents)
+    if declared is None:
+        return ["utf-8"]
+
+    # These switch between character sets with an escape, in bytes that are valid UTF-8 too.
+    if declared.startswith("iso2022") and b"\x1b" in contents:
+        return [declared]
+
+    # UTF-8 goes first, since an editor that converts a file leaves its old declaration.
+    return ["utf-8", declared]
+
 
 def decode(contents):
     contents = bytes(contents)
-    if contents.startswith((codecs.BOM_UTF16_LE, codecs.BOM_UTF16_BE)):
-        encodings = ["utf-16"]
-    else:
-        # UTF-8 goes first, since an editor that converts a file leaves its old declaration.
-        encodings = ["utf-8-sig"]
-        if declared := DECLARED_ENCODING.search(contents):
-            encodings.append(declared.group(1).decode("ascii"))
-
-    for encoding in encodings:
+    for encoding in encodings_to_try(contents):
         try:
             text = contents.decode(encoding)
             text.encode("utf-8")  # Some codecs let half of a surrogate pair through.
