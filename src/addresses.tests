@@ -13,6 +13,7 @@ test "spellings of one address are equivalent" {
     ("http://x.org/a/./b/../c", "http://x.org/a/c"),
     ("http://x.org/%7eann/%2f", "http://x.org/~ann/%2F"),
     ("http://x.org/café au lait", "http://x.org/caf%c3%a9%20au%20lait"),
+    (`http://x.org/a|b^{c}?d=e|f`, "http://x.org/a%7Cb%5E%7Bc%7D?d=e%7cf"),
     ("http://x.org/?utm_source=mail", "http://x.org/"),
     ("http://x.org/?gclid&a=1&fbclid=2&b=3#top", "http://x.org/?a=1&b=3#top"),
   )
