@@ -96,7 +96,15 @@ pub spec fn symbols(text: [u8]) -> [Symbol] {
 // Normalizing doesn't change what a site reads: "%2F" never becomes "/", nor "%2541" "A".
 pub proof fn meaning_is_kept(text: [u8]) { claim symbols(normalized(text)) == symbols(text) }
 
-// Nor does it bring in a byte that could split an address in another place.
+// Texts that a site reads alike get one spelling. A browser may leave out a control character, or
+// take a backslash for a slash, so those aren't the same as their escapes.
+pub proof fn one_meaning_has_one_spelling(first: [u8], second: [u8]) {
+  require symbols(first) == symbols(second)
+  require every byte in first + second { byte >= ' ' and byte != '\\' }
+  claim normalized(first) == normalized(second)
+}
+
+// Nor does normalizing bring in a byte that could split an address in another place.
 pub proof fn adds_no_separator(text: [u8], separator: u8) {
   require separator is '/' | '?' | '#' | '&' | '\\' | '\t' | '\n' | '\r'
   claim if not text.has(separator) { not normalized(text).has(separator) }
