@@ -41,9 +41,11 @@ fn is_unreserved(byte: u8) -> Bool {
   byte.is_letter() or byte.is_digit() or byte is '-' | '.' | '_' | '~'
 }
 
-// Browsers escape most of these before they send them. A stray "%" is escaped so that it can't form
-// an escape with what follows it.
-fn needs_escape(byte: u8) -> Bool { byte > '~' or byte is ' ' | '"' | '<' | '>' | '%' }
+// An address may not have these, and browsers differ on which of them they escape. A stray "%" is
+// escaped so that it can't form an escape with what follows it.
+fn needs_escape(byte: u8) -> Bool {
+  byte > '~' or byte is ' ' | '"' | '<' | '>' | '^' | '`' | '{' | '|' | '}' | '%'
+}
 
 // The byte that the text starts with an escape for, if it does.
 spec fn first_escape(text: [u8]) -> u8? {
