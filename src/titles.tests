@@ -19,3 +19,14 @@ test "the more useful title wins, whichever comes first" {
 }
 
 expect most_useful([link("a|One"), link("a|Two")]) == "One"
+
+test "an address as a browser shows it isn't a real title" {
+  shown = each("x.org/café", "http://x.org/café_au_lait", "x.org/caf%C3%A9%20au%20lait/")
+  copies = [link("caf%C3%A9%20au%20lait|{shown}"), link("caf%C3%A9%20au%20lait|Pie")]
+  expect most_useful(copies) == "Pie"
+}
+
+test "a title that only mentions a scheme is a real one, even with no spaces" {
+  expect most_useful([link("a|http://x.org/a"), link("a|什么是https://协议")])
+    == "什么是https://协议"
+}
