@@ -1,3 +1,5 @@
+import ./addresses { Address }
+import ./bookmarks { Details }
 import ./sketches { link }
 
 test "the more useful title wins, whichever comes first" {
@@ -29,4 +31,22 @@ test "an address as a browser shows it isn't a real title" {
 test "a title that only mentions a scheme is a real one, even with no spaces" {
   expect most_useful([link("a|http://x.org/a"), link("a|什么是https://协议")])
     == "什么是https://协议"
+}
+
+fn titled(address: Str, title: Str) -> Link {
+  Link { address: Address(address), details: Details { title } }
+}
+
+test "no way of showing an address beats a real title" (name: Text) {
+  scheme = each("", "https://", "https://www.")
+  paths: List<Text> = ["{name.replace("%", "%25")}z", "{name.percent_encode()}z"]
+  address = "https://www.x.org/{paths[each(0, 1)]}"
+  shown = "{scheme}x.org/{paths[each(0, 1)]}{each("", "/")}"
+  expect most_useful([titled(address, shown), titled(address, "Pie")]) == "Pie"
+}
+
+test "a title that starts with other words beats the address, whatever follows" (rest: Text) {
+  address = "https://x.org/"
+  title = "{each("See ", "关于")}{each("", address)}{rest}"
+  expect most_useful([titled(address, address), titled(address, title)]) == title
 }
