@@ -1,6 +1,7 @@
 // Chooses the most useful of a link's titles.
 import unicode
 import ./bookmarks { Link }
+import ./escapes { normalize_escapes }
 
 // From the most useful to the least.
 type Kind = descriptive | address | placeholder | blank
@@ -47,11 +48,32 @@ fn kind_of(link: Link) -> Kind {
     return :placeholder
   }
 
-  if repeats_address(title, unicode.lower(link.address.written)) { :address } else { :descriptive }
+  is_address = repeats_address(unescaped(title), unescaped(link.address.written))
+  if is_address or is_any_address(title) { :address } else { :descriptive }
+}
+
+// A browser shows an address without its escapes.
+fn unescaped(text: Str) -> Text {
+  bytes = normalize_escapes(text).percent_decode() else panic("every stray % has been escaped")
+  unicode.lower(bytes.utf8_lossy())
 }
 
 fn repeats_address(title: Str, address: Str) -> Bool {
-  if title.contains("://") and not title.has(' ') { return true }
-  (_, some(after_scheme)) = address.cut_text("://") else return title == address
-  title.has('.') and after_scheme.trim_prefix("www.").starts_with(title.trim_prefix("www."))
+  if title == address { return true }
+  if not address.contains("://") { return false }
+  title.has('.') and shortened(address).starts_with(shortened(title).trim_suffix("/"))
+}
+
+fn shortened(address: Str) -> Str { (after_scheme(address) else address).trim_prefix("www.") }
+
+// After a redirect, the title may be another address than the link's own.
+fn is_any_address(title: Str) -> Bool { after_scheme(title) is not none and not title.has(' ') }
+
+fn after_scheme(text: Str) -> Str? {
+  (scheme, rest) = text.cut_text("://")
+  if scheme.bytes.all(b => b is 'a'..='z' | '0'..='9' | '+' | '-' | '.' | ':') {
+    rest
+  } else {
+    none
+  }
 }
