@@ -51,6 +51,11 @@ test "folders that one export keeps apart aren't paired" {
   expect merged(["A[ a b c ]", "B[ a b ] C[ a b c ]"]) == "/A=C /B"
 }
 
+test "folders that one export keeps apart stay apart when their parent was renamed" {
+  expect merged(["A[ a b c Tax[ p q ] ]", "B[ a b c Tax[ z ] ] Old[ p q ]"])
+    == "/A=B A/Tax=Tax /Old"
+}
+
 test "folders that have swapped places don't end up inside each other" {
   expect merged(["X[ a b Y[ c d ] ]", "Y[ c d X[ a b ] ]"]) == "/X=X X/Y=Y"
 }
