@@ -112,3 +112,71 @@ test "folders with one path are merged, and no others without a reason" (steps: 
     expect related.find(source) == related.find(folders.all[id].sources[0])
   }
 }
+
+// A folder holds the links on one topic, so that many are alike.
+table Topic  | links: Str {
+  nothing    | ""
+  fruit      | "a b c"
+  more_fruit | "a b c d"
+  fish       | "p q"
+  stray      | "z"
+}
+
+type Label = v | w | x | y | z
+data Shelf { label: Label, topic: Topic }
+type Export = [(Shelf, [Shelf; 2]); 2]  // Two folders, each with two subfolders.
+type FewExports = List<Export> where it.size <= 5
+
+fn Shelf.sketch(self, inside: Str) -> Text { "{@label.name}[ {@topic.links} {inside} ]" }
+
+fn collect_shelves(exports: [Export]) -> Collection {
+  sketches = exports.map(export => {
+    export
+      .map(((outer, inner)) => outer.sketch(inner.map(each => each.sketch("")).join(" ")))
+      .join(" ")
+  })
+
+  collect(sketches.map(each => each[..]))
+}
+
+fn source_path(found: Collection, source: Size) -> Text {
+  if source == top_level { return "" }
+  folder = found.folders[source]
+  "{source_path(found, folder.origin.parent)}/{folder.details.title}"
+}
+
+test "folders that any export keeps apart are apart in the result" (exports: FewExports) {
+  found = collect_shelves(exports)
+  for folder in merge_folders(found).all {
+    var path_by_export = Map<Size, Text>()
+    for source in folder.sources {
+      path = source_path(found, source)
+      expect path_by_export.get_or_insert(found.folders[source].origin.file, path) == path
+    }
+  }
+}
+
+test "no folder of the result has two subfolders of one name" (exports: FewExports) {
+  folders = merge_folders(collect_shelves(exports)).all
+  expect Set.of(folders.map(each => (each.parent, copy each.details.title))).size == folders.size
+}
+
+test "alike folders are only left apart if some export has both" (exports: FewExports) {
+  found = collect_shelves(exports)
+  folders = merge_folders(found)
+  files = folders.all.map(each => Set.of(each.sources.map(id => found.folders[id].origin.file)))
+  for a in 1..found.folders.size {
+    for b in 1..found.folders.size {
+      (ours, theirs) = (addresses_in(found, a), addresses_in(found, b))
+      shared = ours.intersection(theirs).size
+      if shared >= 2 and 2 * shared > ours.union(theirs).size {
+        expect files[folders.id_by_source[a]].has_any(files[folders.id_by_source[b]])
+      }
+    }
+  }
+}
+
+fn addresses_in(found: Collection, source: Size) -> Set<Text> {
+  links = found.links.filter(each => each.origin.parent == source)
+  Set.of(links.map(each => copy each.link.address.written))
+}
