@@ -54,7 +54,8 @@ fn kind_of(link: Link) -> Kind {
 
 // A browser shows an address without its escapes.
 fn unescaped(text: Str) -> Text {
-  bytes = normalize_escapes(text).percent_decode() else panic("every stray % has been escaped")
+  bytes =
+    normalize_escapes(text).bytes.percent_decode() else panic("every stray % has been escaped")
   unicode.lower(bytes.utf8_lossy())
 }
 

@@ -33,6 +33,11 @@ test "a title that only mentions a scheme is a real one, even with no spaces" {
     == "什么是https://协议"
 }
 
+test "an escape needn't be UTF-8, or whole" {
+  text = each("See%aa", "caf%E9", "100%")
+  expect most_useful([link("{text}|x.org/{text}"), link("{text}|{text}")]) == text
+}
+
 fn titled(address: Str, title: Str) -> Link {
   Link { address: Address(address), details: Details { title } }
 }
