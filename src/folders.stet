@@ -20,12 +20,10 @@ pub type Folders {
   pub readonly pairs: List<Likeness> = [],  // The sources that were paired by their contents.
 }
 
-// Folders are matched by path, and then by contents. Overlaying them again matches the subfolders
-// of a renamed folder by name.
+// Folders are matched by path, and then by contents.
 pub fn merge_folders(found: Collection) -> Folders {
   by_path = overlay(found.folders, groups_by_role(found.folders))
-  (groups, pairs) = groups_by_contents(found, by_path)
-  var folders = Folders { ..overlay(found.folders, groups), pairs }
+  var folders = pair_by_contents(found, by_path)
   for edit folder in folders.all {
     copies = folder.sources.map(source => found.folders[source].details)
     folder.details = folding.fold_details(copies, copies[0].title)
@@ -44,26 +42,82 @@ fn groups_by_role(sources: [FoundFolder]) -> List<Size> {
   })
 }
 
-// Joins alike folders, best pair first, unless some export has both and so keeps them apart.
-fn groups_by_contents(found: Collection, by_path: Folders) -> (List<Size>, List<Likeness>) {
-  var files = by_path.all.map(
-    folder => Set.of(folder.sources.map(source => found.folders[source].origin.file))
-  )
-  var joined = UnionFind(), pairs = List<Likeness>()
-  for pair in alike_folders(found) {
-    first = joined.find(by_path.id_by_source[pair.first])
-    second = joined.find(by_path.id_by_source[pair.second])
-    if files[first].has_any(files[second]) { continue }
+// A pair may come back if what it clashed with has gone, but two mustn't take turns forever.
+const max_withdrawals = 2
 
-    _ = joined.union(first, second)
-    root = joined.find(first)
-    other = if root == first { second } else { first }
-    files.edit_two(root, other, (all, more) => all.add_all(more))
-    pairs.push(pair)
+// Joins alike folders, best pair first. Overlaying them again matches the subfolders of a renamed
+// folder by name. As with a path, such a match beats a pair, so each round withdraws the pairs that
+// clash with one, and adds those that now fit, until nothing changes.
+fn pair_by_contents(found: Collection, by_path: Folders) -> Folders {
+  candidates = alike_folders(found)
+  var folders = copy by_path, withdrawals = Map<(Size, Size), Int>()
+  loop {
+    var groups = groups_by_name(found, by_path, folders), pairs = List<Likeness>()
+    for pair in folders.pairs {
+      if groups.join(pair.first, pair.second) is :kept_apart {
+        withdrawals.increment((pair.first, pair.second))
+      } else {
+        pairs.push(pair)
+      }
+    }
+
+    for pair in candidates {
+      if withdrawals.get((pair.first, pair.second)) == max_withdrawals { continue }
+      if groups.join(pair.first, pair.second) is :joined { pairs.push(pair) }
+    }
+
+    if pairs == folders.pairs { return folders }
+
+    var paired = Groups(found, by_path)
+    for pair in pairs { _ = paired.join(pair.first, pair.second) }
+    folders = Folders { ..overlay(found.folders, paired.by_source()), pairs }
+  }
+}
+
+// Joins the sources of each merged folder that have one name, and whose parents became one.
+fn groups_by_name(found: Collection, by_path: Folders, merged: Folders) -> Groups {
+  var groups = Groups(found, by_path), first_by_name = Map<(Size, Size, Text), Size>()
+  for source in 1..found.folders.size {
+    folder = found.folders[source]
+    parent = merged.id_by_source[folder.origin.parent]
+    name = (merged.id_by_source[source], parent, unicode.name_key(folder.details.title))
+    _ = groups.join(first_by_name.get_or_insert(name, source), source)
   }
 
-  (by_path.id_by_source.map(id => joined.find(id)), pairs)
+  groups
 }
+
+// Groups of the collection's folders. They start as those that were matched by path.
+type Groups {
+  id_by_source: List<Size>,
+  joined: UnionFind,
+  files: List<Set<Size>>,  // For each group's root, the exports that have one of its folders.
+}
+
+type Outcome = joined | already_one | kept_apart
+
+fn Groups.new(found: Collection, by_path: Folders) -> Groups {
+  files = by_path.all.map(
+    folder => Set.of(folder.sources.map(source => found.folders[source].origin.file))
+  )
+  Groups { id_by_source: by_path.id_by_source, joined: UnionFind(), files }
+}
+
+// Joins two sources' groups, unless some export has both and so keeps them apart.
+fn Groups.join(edit self, first_source: Size, second_source: Size) -> Outcome {
+  first = @joined.find(@id_by_source[first_source])
+  second = @joined.find(@id_by_source[second_source])
+  if first == second { return :already_one }
+  if @files[first].has_any(@files[second]) { return :kept_apart }
+
+  _ = @joined.union(first, second)
+  root = @joined.find(first)
+  other = if root == first { second } else { first }
+  @files.edit_two(root, other, (all, more) => all.add_all(more))
+  :joined
+}
+
+fn Groups.by_source(edit self) -> List<Size> { @id_by_source.map(id => @joined.find(id)) }
 
 // Sources become one folder if they have the same number in `groups`, or else if they have the same
 // name and their parents became one.

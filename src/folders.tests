@@ -56,6 +56,13 @@ test "folders that one export keeps apart stay apart when their parent was renam
     == "/A=B A/Tax=Tax /Old"
 }
 
+test "a withdrawn pair leaves its folders free for others" {
+  expect merged(["A[ a b c Tax[ p q ] ]", "B[ a b c Tax[ z ] ] Old[ p q ]", "Older[ p q ]"])
+    == "/A=B A/Tax=Tax=Older /Old"
+  expect merged(["Y[ Z[ a b c ] W[ p q ] ]", "W[ a b c ] X[ a b c W[ a b c d ] Z[ p q ] ]"])
+    == "/Y=X Y/Z=Z Y/W=W /W"
+}
+
 test "folders that have swapped places don't end up inside each other" {
   expect merged(["X[ a b Y[ c d ] ]", "Y[ c d X[ a b ] ]"]) == "/X=X X/Y=Y"
 }
