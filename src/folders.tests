@@ -163,6 +163,22 @@ test "folders that any export keeps apart are apart in the result" (exports: Few
   }
 }
 
+test "no work is spent on folders that could never be paired" (exports: FewExports) {
+  found = collect_shelves(exports)
+  for pair in alike_folders(found) {
+    expect not files_with_path(found, pair.first).has_any(files_with_path(found, pair.second))
+  }
+}
+
+fn files_with_path(found: Collection, source: Size) -> Set<Size> {
+  var files = Set<Size>()
+  for other, folder in found.folders {
+    if source_path(found, other) == source_path(found, source) { files.add(folder.origin.file) }
+  }
+
+  files
+}
+
 test "no folder of the result has two subfolders of one name" (exports: FewExports) {
   folders = merge_folders(collect_shelves(exports)).all
   expect Set.of(folders.map(each => (each.parent, copy each.details.title))).size == folders.size
