@@ -49,7 +49,7 @@ const max_withdrawals = 2
 // folder by name. As with a path, such a match beats a pair, so each round withdraws the pairs that
 // clash with one, and adds those that now fit, until nothing changes.
 fn pair_by_contents(found: Collection, by_path: Folders) -> Folders {
-  candidates = alike_folders(found)
+  candidates = alike_folders(found, files_by_source(found, by_path))
   var folders = copy by_path, withdrawals = Map<(Size, Size), Int>()
   loop {
     var groups = groups_by_name(found, by_path, folders), pairs = List<Likeness>()
@@ -72,6 +72,16 @@ fn pair_by_contents(found: Collection, by_path: Folders) -> Folders {
     for pair in pairs { _ = paired.join(pair.first, pair.second) }
     folders = Folders { ..overlay(found.folders, paired.by_source()), pairs }
   }
+}
+
+// The exports that have each merged folder.
+fn files_of(found: Collection, folders: Folders) -> List<Set<Size>> {
+  folders.all.map(folder => Set.of(folder.sources.map(source => found.folders[source].origin.file)))
+}
+
+fn files_by_source(found: Collection, folders: Folders) -> List<Set<Size>> {
+  files = files_of(found, folders)
+  folders.id_by_source.map(id => copy files[id])
 }
 
 // Joins the sources of each merged folder that have one name, and whose parents became one.
@@ -97,9 +107,7 @@ type Groups {
 type Outcome = joined | already_one | kept_apart
 
 fn Groups.new(found: Collection, by_path: Folders) -> Groups {
-  files = by_path.all.map(
-    folder => Set.of(folder.sources.map(source => found.folders[source].origin.file))
-  )
+  files = files_of(found, by_path)
   Groups { id_by_source: by_path.id_by_source, joined: UnionFind(), files }
 }
 

@@ -165,7 +165,8 @@ test "folders that any export keeps apart are apart in the result" (exports: Few
 
 test "no work is spent on folders that could never be paired" (exports: FewExports) {
   found = collect_shelves(exports)
-  for pair in alike_folders(found) {
+  by_path = overlay(found.folders, groups_by_role(found.folders))
+  for pair in alike_folders(found, files_by_source(found, by_path)) {
     expect not files_with_path(found, pair.first).has_any(files_with_path(found, pair.second))
   }
 }

@@ -17,9 +17,12 @@ fn is_largely_the_same(shared: Size, total: Size) -> Bool { shared >= 2 and 2 * 
 //
 // A renamed folder may have gained subfolders, or may hold nothing else. So folders are compared by
 // the links directly in them, which wins a tie, and again by all the links below them.
-pub fn alike_folders(found: Collection) -> List<Likeness> {
+//
+// `files` has, for each folder, the exports with one at its path. If an export has both of two
+// folders, they can't be paired, so they aren't compared.
+pub fn alike_folders(found: Collection, files: [Set<Size>]) -> List<Likeness> {
   direct = direct_contents(found)
-  var pairs = compare(found, direct) + compare(found, with_subfolders(found, direct))
+  var pairs = compare(found, files, direct) + compare(found, files, with_subfolders(found, direct))
   pairs.sort_with((a, b) => a.shared * b.total > b.shared * a.total)
 
   names = found.folders.map(folder => unicode.name_key(folder.details.title))
@@ -48,21 +51,29 @@ fn with_subfolders(found: Collection, take contents: List<Contents>) -> List<Con
   contents
 }
 
+// Folders that hold one address, and that the same exports have.
+type Holders = List<Size>
+
 // Looks each address up in an index, so that folders with nothing in common cost nothing.
-fn compare(found: Collection, contents: [Contents]) -> List<Likeness> {
-  var pairs = List<Likeness>(), holders = Map<Int, List<Size>>()
+fn compare(found: Collection, files: [Set<Size>], contents: [Contents]) -> List<Likeness> {
+  var pairs = List<Likeness>(), holders_by_address = Map<Int, List<Holders>>()
   for second, folder in found.folders {
     // Links that have moved out of "Unsorted" don't make their new folder a renamed "Unsorted".
     if second == top_level or role_of(folder.details) is not :subject { continue }
 
     var shared_counts = Map<Size, Int>()
     for address in contents[second] {
-      edit earlier = holders.get_or_insert(address, [])
-      for first in earlier {
-        if found.folders[first].origin.file != folder.origin.file { shared_counts.increment(first) }
+      edit earlier = holders_by_address.get_or_insert(address, [])
+      for holders in earlier {
+        if files[holders[0]].has_any(files[second]) { continue }
+        for first in holders { shared_counts.increment(first) }
       }
 
-      earlier.push(second)
+      if earlier.find_where(holders => files[holders[0]] == files[second]) is some(at) {
+        earlier[at].push(second)
+      } else {
+        earlier.push([second])
+      }
     }
 
     for first, shared in shared_counts {

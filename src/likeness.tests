@@ -2,7 +2,8 @@ import ./sketches { collect }
 
 fn alike(exports: [Str]) -> List<Text> {
   found = collect(exports)
-  alike_folders(found).map(pair => {
+  files = found.folders.map(folder => Set.of([folder.origin.file]))
+  alike_folders(found, files).map(pair => {
     first = found.folders[pair.first].details.title
     "{first}~{found.folders[pair.second].details.title} {pair.shared}/{pair.total}"
   })
