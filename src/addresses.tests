@@ -78,3 +78,13 @@ test "any address is kept as written, and is equivalent to its own key" (rest: T
   expect address.written == "http://x.org/{rest}"
   expect are_equivalent(address.written, address.key)
 }
+
+const readme: [u8] = embed "../README.md"
+
+// The claims take the list from the code, so they would agree with any name that was added to it.
+test "the tracking parameters are exactly those that README.md lists" {
+  after = readme.utf8_lossy().cut_text("these tracking parameters: ").1 else panic("no list")
+  listed = after.cut('.').0.words().filter(word => word != "and")
+  expect listed.map(word => word.trim_chars(",").trim_chars("`")).join(" ")
+    == tracking_names.join(" ")
+}
