@@ -1,14 +1,9 @@
 # Notes
 
 ## Open questions about the spec
-- **Which addresses are equivalent?** The spec says that only listed tracking parameters are ignored, so beyond those only spelling is, such as the case of a host or an escape. `http` and `https`, `www.`, a trailing slash, a fragment and the order of parameters all make a different address.
-- **Who lists the tracking parameters?** The spec has no list, so the program has a fixed one, which README.md gives.
-- **What are "largely the same links", "most specific" and "most useful"?** The spec doesn't say. README.md gives the rules that were chosen.
 - **Should an export that's cut off between two tags be refused?** It's read as far as it goes, with no warning, so links that the full file had are missing. Refusing it would also refuse exports that never close their lists.
-- **Should a link that's commented out be skipped?** It stops the run, since a `<!--` in a title looks the same. The alternative is to skip it and name it in the report.
 - **Are a bookmarklet's escapes only spelling?** Bookmarklets have to match exactly, so one that has `"` in one export and `%22` in another is kept twice.
 - **What if copies have different keywords?** The first is kept, and the report doesn't mention the others.
-- **Is an unescaped anchor in a description a bookmark?** It's taken for one. In a folder's description it also ends the folder, whose contents then move up a level. Browsers escape such text.
 
 ## Rules that must always hold
 1. I lose no link, and get none twice: every distinct address appears exactly once in the result.
@@ -26,8 +21,10 @@
 - If a file has more `<A` tags than html.parser found, for any other reason, the run stops too, but names no line.
 - An export with a byte-order mark is read as that says, in UTF-8 or UTF-16. Any other is read as UTF-8, or else in the encoding that it declares, as browsers take that name: ISO-8859-1 means Windows-1252. No encoding is guessed. The output is UTF-8.
 - A live bookmark with no site becomes a link to its feed. An anchor with neither isn't a link, and its title and description are dropped. Separators, and markup inside titles, are dropped, and runs of spaces in a title become one.
+- An unescaped anchor in a description is a bookmark. In a folder's description it also ends the folder, whose contents then move up a level.
 - A date that's missing, zero, negative or not a number counts as unknown. One that would be after the year 5138 is taken to be in milliseconds or microseconds.
 - The descriptions and tags of all copies are pooled. A description is left out if an earlier one has all of it, but not if a later one does. Any other attribute, such as an icon or a keyword, keeps its first value that isn't empty. A folder keeps its earliest date too.
+- `http` and `https`, `www.`, a trailing slash, a fragment and the order of parameters all make a different address.
 - A web address that a browser would have to repair has to match exactly: one with no host, or with a backslash, a tab or a line break before its query.
 - A tracking parameter's name has to match in case. One whose value has a semicolon isn't ignored, since another parameter may follow that.
 - Folder names are compared without regard to case, and two folders of one name in one place become one, even within an export.
