@@ -118,3 +118,48 @@ test "a report that can't be delivered is a failure" with scenarios {
     expect read_file("all") == html(merged)
   })
 }
+
+fn cut_off_warning(name: Str) -> Text {
+  "bookmark-merger: {name} may be cut off, so links may be missing\n"
+}
+
+test "a half-copied export is merged, with a warning" with scenarios {
+  with_exports(() => {
+    write_file("new", html("Work[ a@1600000000|A ]"))
+    write_file("old", html("Work[ a@1400000000|A b|B ]").cut_text("</DL>").0)
+    stdout = """
+      Read 3 links from 2 exports, kept 2, and folded away 1 duplicate.
+
+      Exports that may be cut off:
+        old
+
+      Duplicates:
+        http://x.org/a "A" (2014-05-13) is now in /Work
+          kept   new:/Work: http://x.org/a "A" (2020-09-13)
+          folded old:/Work: http://x.org/a "A" (2014-05-13)
+
+      """
+    expect run_command("new old -o all") == CommandResult { stdout, stderr: cut_off_warning("old") }
+    expect read_file("all") == html("Work[ a@1400000000|A b|B ]")
+  })
+}
+
+test "an export with no list may be cut off, and a stray end tag closes no later list"
+    with scenarios {
+  with_exports(() => {
+    write_file("stub", "<!DOCTYPE NETSCAPE-Bookmark-file-1>\n<H1>Bookmarks</H1>\n")
+    write_file("extra", html("a") + "</DL><p>\n")
+    write_file("open", `</DL><p><DL><p><DT><A HREF="http://x.org/b">B</A>`)
+    write_file("empty", html(""))
+    stdout = """
+      Read 2 links from 4 exports, kept 2, and folded away 0 duplicates.
+
+      Exports that may be cut off:
+        stub
+        open
+
+      """
+    expect run_command("stub extra open empty -o all")
+      == CommandResult { stdout, stderr: cut_off_warning("stub") + cut_off_warning("open") }
+  })
+}
