@@ -1,7 +1,6 @@
 # Notes
 
 ## Open questions about the spec
-- **Should an export that's cut off between two tags be refused?** It's read as far as it goes, with no warning, so links that the full file had are missing. Refusing it would also refuse exports that never close their lists.
 - **Are a bookmarklet's escapes only spelling?** Bookmarklets have to match exactly, so one that has `"` in one export and `%22` in another is kept twice.
 - **What if copies have different keywords?** The first is kept, and the report doesn't mention the others.
 
@@ -12,9 +11,10 @@
 4. Reading the result back gives the folder tree that was planned.
 5. Every duplicate that was folded away is in the report.
 6. My exports are never changed.
+7. A merge that exits with 0 has told me of every export that may be cut off.
 
 ## Other rules
-- A file has to have the bookmark doctype or a DL list. Missing and extra list tags are tolerated, so a file that's cut off between two tags is read as far as it goes.
+- A file has to have the bookmark doctype or a DL list. Missing and extra list tags are tolerated, so a file that's cut off between two tags is read as far as it goes, with a warning. A `</DL>` with no list open closes nothing. An export with no outer list, such as Safari's, gets no warning if it's cut between two of its top folders.
 - A tag that's cut off or has a stray quote could hide a link, so the run stops, names its line and saves nothing. That includes a value with no quotes around it that has a `<` or a quote, and a quoted value that has one of the format's own tags (A, H3, DL, DT or DD). A `javascript:` or `data:` address on one line may have those, except for a row (`<DT><A` or `<DT><H3`) with no `<DL>` before it in the address.
 - A garbled tag stops the run too: an HREF on anything but A, LINK or BASE, an HREF with no value or with two, and an A that has other attributes than NAME and ID but no HREF or FEEDURL. So does an unescaped `>` in text, after `href=` or in an anchor with no HREF.
 - A comment with one of those tags in it stops the run in the same way, even if a link was commented out on purpose, since a `<!--` in a title looks the same.

@@ -20,6 +20,9 @@ pub type Item = folder(Details) | link(Link)
 // overflow the stack. An entry is in the last folder before it whose depth is one less.
 pub data Entry { depth: Size, item: Item }
 
+// What was read from a file. It may be cut off if it ends with a list still open, or has no list.
+pub data Tree { entries: List<Entry>, may_be_cut_off: Bool = false }
+
 pub spec fn links_in(entries: [Entry]) -> [Link] {
   entries.filter_map(entry => if entry.item is :link(link) { some(link) } else { none })
 }

@@ -1,5 +1,5 @@
 // Everything in all of the exports, with the place where each item was found.
-import ./bookmarks { Details, Entry, Link }
+import ./bookmarks { Details, Link, Tree }
 
 // The exports share one folder that stands for their top levels. It's its own parent.
 pub const top_level = 0
@@ -15,7 +15,8 @@ pub data FoundLink { origin: Origin, link: Link }
 
 pub type Collection {
   pub readonly file_names: List<Text> = [],
-  pub readonly folders: List<FoundFolder>,  // A folder comes after its parent.
+  pub readonly cut_off_names: List<Text> = [],  // Those of the exports that may be cut off.
+  pub readonly folders: List<FoundFolder>,      // A folder comes after its parent.
   pub readonly links: List<FoundLink> = [],
 }
 
@@ -28,17 +29,18 @@ pub spec fn Collection.has_link(self, link: Link) -> Bool {
   any each in @links { identical(each.link, link) }
 }
 
-pub fn Collection.add(edit self, file_name: Str, entries: [Entry]) {
+pub fn Collection.add(edit self, file_name: Str, tree: Tree) {
   claim identical(
     @links.map(each => each.link),
-    (old @links).map(each => each.link) + bookmarks.links_in(entries),
+    (old @links).map(each => each.link) + bookmarks.links_in(tree.entries),
   )
 
   file = @file_names.size
   @file_names.push(file_name)
+  if tree.may_be_cut_off { @cut_off_names.push(file_name) }
 
   var open_folders: List<Size> = [top_level]
-  for entry in entries {
+  for entry in tree.entries {
     open_folders.truncate(entry.depth + 1)
     origin = Origin { file, parent: open_folders[entry.depth], order: @folders.size + @links.size }
     match entry.item {

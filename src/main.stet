@@ -3,7 +3,7 @@ import cli
 import glue
 import io
 import system
-import ./bookmarks { Entry }
+import ./bookmarks { Entry, Tree }
 import ./collection { Collection }
 import ./plan { make_plan }
 import ./reader
@@ -54,9 +54,9 @@ fn read_exports(exports: [cli.File]) -> Collection {
   // The collection has every link of every export.
   claim if succeeds {
     every file in exports {
-      any read_export(named) returned entries {
+      any read_export(named) returned tree {
         identical(named, file)
-          and every link in bookmarks.links_in(entries) { result.has_link(link) }
+          and every link in bookmarks.links_in(tree.entries) { result.has_link(link) }
       }
     }
   }
@@ -64,9 +64,9 @@ fn read_exports(exports: [cli.File]) -> Collection {
   // It has no others.
   claim if succeeds {
     every each in result.links {
-      any read_export(named) returned entries {
+      any read_export(named) returned tree {
         (any file in exports { identical(named, file) })
-          and any link in bookmarks.links_in(entries) { identical(link, each.link) }
+          and any link in bookmarks.links_in(tree.entries) { identical(link, each.link) }
       }
     }
   }
@@ -76,7 +76,7 @@ fn read_exports(exports: [cli.File]) -> Collection {
   found
 }
 
-fn read_export(file: cli.File) -> List<Entry> {
+fn read_export(file: cli.File) -> Tree {
   // The tree is read from the whole of this file.
   claim if succeeds {
     any io.read(path, _) returned contents {
@@ -104,13 +104,17 @@ fn read_export(file: cli.File) -> List<Entry> {
   }
 }
 
+fn warn_of_cut(name: Str) {
+  Log.line("bookmark-merger: {system.unquoted_line(name)} may be cut off, so links may be missing")
+}
+
 fn reads_back(html: Str, entries: [Entry]) -> Bool {
   claim if result {
-    any reader.read_tree(source) returned tree { source == html and tree == entries }
+    any reader.read_tree(source) returned tree { source == html and tree.entries == entries }
   }
 
   read_back = reader.read_tree(html) catch _ { return false }
-  read_back == entries
+  read_back.entries == entries
 }
 
 fn save(html: Str, options: Options) {
@@ -151,6 +155,8 @@ fn run(options: Options) {
   }
 
   found = read_exports(options.exports)
+  for name in found.cut_off_names { warn_of_cut(name) }
+
   plan = make_plan(found)
   html = writer.write_tree(plan.entries)
   if not reads_back(html, plan.entries) {

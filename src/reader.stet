@@ -3,7 +3,7 @@
 // The format never closes its DT, DD and P tags, and browsers disagree on where they go. So only DL
 // sets the nesting: a list belongs to the folder heading just before it, if there is one.
 import ./addresses { Address }
-import ./bookmarks { Date, Details, Entry, Item, Link }
+import ./bookmarks { Date, Details, Entry, Item, Link, Tree }
 import ./tokens { Tag, Token, Tokenizer }
 
 pub data NotAnExport {}
@@ -28,12 +28,12 @@ pub spec fn sightings_in(entries: [Entry]) -> [Sighting] {
     .map(link => Sighting { address: link.address.written, added: link.details.added })
 }
 
-pub fn read_tree(source: Str) -> List<Entry> {
+pub fn read_tree(source: Str) -> Tree {
   claim if succeeds {
     any Tokenizer.tokenize(given) returned all_tokens {
       given == source
         and count_anchors(source) <= all_tokens.sum(token => anchors_in(token))
-        and sightings_in(result) == all_tokens.filter_map(token => sighting_in(token))
+        and sightings_in(result.entries) == all_tokens.filter_map(token => sighting_in(token))
     }
   }
 
@@ -77,9 +77,9 @@ fn anchors_in(token: Token) -> Int {
   if scheme == "javascript" or scheme == "data" { 1 + count_anchors(href) } else { 1 }
 }
 
-fn build_tree(all_tokens: [Token]) -> List<Entry> {
+fn build_tree(all_tokens: [Token]) -> Tree {
   // No arrangement of tags loses a link, invents one or gives one another's date.
-  claim sightings_in(result) == all_tokens.filter_map(token => sighting_in(token))
+  claim sightings_in(result.entries) == all_tokens.filter_map(token => sighting_in(token))
 
   var builder = Builder {}
   for at, token in all_tokens {
@@ -94,13 +94,19 @@ fn build_tree(all_tokens: [Token]) -> List<Entry> {
   }
 
   builder.finish_item()
-  builder.entries
+  has_list = all_tokens.any(token => opens_a_list(token))
+  Tree {
+    entries: builder.entries,
+    may_be_cut_off: not has_list or not builder.outer_depths.is_empty(),
+  }
 }
+
+fn opens_a_list(token: Token) -> Bool { token is :start(tag) and tag.name == "dl" }
 
 fn marks_an_export(token: Token) -> Bool {
   match token {
     :doctype(text) => text.lower_ascii().contains("netscape-bookmark-file")
-    :start(tag) => tag.name == "dl"
+    :start(_) => opens_a_list(token)
     :end(_) | :text(_) => false
   }
 }

@@ -32,7 +32,7 @@ test "an export's names, dates, descriptions and attributes are read" {
     attributes: Map.of_pairs([("tags", "x,y")]),
   }
 
-  expect read_tree(firefox) == [
+  expect read_tree(firefox).entries == [
     Entry { depth: 0, item: :folder(toolbar) },
     Entry { depth: 1, item: :link(Link { address: Address("http://x.org/?a&b"), details }) },
   ]
@@ -48,7 +48,7 @@ test "the comment and the security policy that browsers put at the top are accep
           content="default-src 'self'; script-src 'none'; img-src data: *"></meta>
     <DL><p><DT><A HREF="http://x.org/it's">It's</A></DL>
     """
-  expect sketch(read_tree(source)) == "it's"
+  expect sketch(read_tree(source).entries) == "it's"
 }
 
 test "loose nesting is understood" {
@@ -64,7 +64,7 @@ test "loose nesting is understood" {
     ("<DL><A NAME=top></A><A HREF=''></A><A HREF=a></A></DL>", "a"),
     ("<!DOCTYPE NETSCAPE-Bookmark-file-1>", ""),
   )
-  expect sketch(read_tree(source)) == expected
+  expect sketch(read_tree(source).entries) == expected
 }
 
 test "a live bookmark with no site is a link to its feed" {
@@ -73,12 +73,12 @@ test "a live bookmark with no site is a link to its feed" {
     (`HREF="" FEEDURL="feed"`, "feed"),
     (`FEEDURL="feed" HREF="site"`, "site"),
   )
-  expect sketch(read_tree("<DL><DT><A {attributes}>News</A></DL>")) == expected
+  expect sketch(read_tree("<DL><DT><A {attributes}>News</A></DL>").entries) == expected
 }
 
 test "the description of an anchor with no address isn't given to the link before it" {
-  entries = read_tree(`<DL><DT><A HREF="a">A</A><DT><A HREF="">Gone</A><DD>Don't use</DL>`)
-  expect entries == read_tree(`<DL><DT><A HREF="a">A</A></DL>`)
+  entries = read_tree(`<DL><DT><A HREF="a">A</A><DT><A HREF="">Gone</A><DD>Don't use</DL>`).entries
+  expect entries == read_tree(`<DL><DT><A HREF="a">A</A></DL>`).entries
 }
 
 test "a date that only starts with a number is unknown" {
@@ -100,7 +100,7 @@ test "an export is refused if the tokenizer skips a link" {
 
 test "only a bookmarklet may have a link's tag in its address" {
   address = each("javascript:write('<a href=x>')", "Data:text/html,<A HREF=x>")
-  expect sketch(read_tree("<DL><A HREF=\"{address}\"><abbr>")) == address
+  expect sketch(read_tree("<DL><A HREF=\"{address}\"><abbr>").entries) == address
 
   attributes = Map<Text, Text>.of_pairs([("href", "a><A HREF=b>")])
   tokens: List<Token> = [:doctype("netscape-bookmark-file"), :start(Tag { name: "a", attributes })]
@@ -122,7 +122,7 @@ table Piece   | html: Str {
 }
 
 test "tags in any order give a proper tree, with every link and folder" (pieces: List<Piece>) {
-  entries = read_tree("<DL>{pieces.map(piece => piece.html).join("")}")
+  entries = read_tree("<DL>{pieces.map(piece => piece.html).join("")}").entries
   expect entries.count(entry => entry.item is :link(_)) == pieces.count(piece => piece is :link)
   expect entries.count(entry => entry.item is :folder(_))
     == pieces.count(piece => piece is :heading)
@@ -155,7 +155,7 @@ test "each item has the title and the description of its own row" (rows: List<(R
     }
   }
 
-  items = read_tree(html).map(entry => match entry.item {
+  items = read_tree(html).entries.map(entry => match entry.item {
     :link(link) => copy link.details
     :folder(details) => copy details
   })
@@ -204,7 +204,7 @@ fn expect_all_or_refusal(links: [RoughLink]) {
   })
 
   html = List.filled_by(links.size, at => rough_html(addresses[at], links[at])).join("")
-  entries = read_tree("<DL>{html}</DL>") catch _ {
+  entries = read_tree("<DL>{html}</DL>").entries catch _ {
     expect links.any(link => link.is_cut_off or not link.title.is_empty())
     return
   }
@@ -264,7 +264,9 @@ test "no slip in the markup around an address loses a link" {
     + slips_in(after).map(slip => before + address + slip)
 
   for middle in damaged {
-    entries = read_tree(`<DL><DT><A HREF="a">A` + middle + `<A HREF="c">C</A></DL>`) catch _ {
+    entries = read_tree(
+      `<DL><DT><A HREF="a">A` + middle + `<A HREF="c">C</A></DL>`
+    ).entries catch _ {
       expect middle != before + address + after
       continue
     }

@@ -7,6 +7,7 @@ import ./plan { Choice, Plan }
 
 pub fn describe(found: Collection, plan: Plan) -> Text {
   lines = [summary(found, plan)]
+    + section("Exports that may be cut off", found.cut_off_names)
     + section("Folders paired by their contents", paired_folders(found, plan))
     + section("Folders left out because everything in them moved", emptied_folders(plan))
     + section("Duplicates", plan.choices.flat_map(choice => duplicates(found, plan, choice)))

@@ -42,7 +42,7 @@ expect not report_on(["a|\u{1b}[2J a"]).has('\u{1b}')
 test "an address can't forge a line" {
   var found = Collection()
   for name in ["1.html", "2.html"] {
-    found.add(name, reader.read_tree(`<DL><A HREF="a&#10;    folded b&#13;c">`))
+    found.add(name, reader.read_tree(`<DL><A HREF="a&#10;    folded b&#13;c"></DL>`))
   }
 
   text = describe(found, make_plan(found))

@@ -1,6 +1,6 @@
 // Tries the rules in NOTES.md and README.md on generated exports, from the HTML that's read to the
 // HTML that's written.
-import ./bookmarks { Details, Entry, Link }
+import ./bookmarks { Details, Entry, Link, Tree }
 import ./collection { Collection }
 import ./generated { Page, Step, exports_of, folded, page_of, seconds_of }
 import ./plan { make_plan }
@@ -27,7 +27,7 @@ fn placed_links(page: Page, entries: [Entry]) -> List<Placed> {
 test "each page is in the result once, with its earliest date" (steps: List<Step>) {
   exports = exports_of(steps)
   entries = make_plan(exports.collect()).entries
-  read_back = read_tree(write_tree(entries))
+  read_back = read_tree(write_tree(entries)).entries
   expect read_back == entries
 
   for page in Page.all {
@@ -91,6 +91,6 @@ test "the report has a line for each copy that was folded away" (steps: List<Ste
 test "merging the result with itself changes nothing" (steps: List<Step>) {
   entries = make_plan(exports_of(steps).collect()).entries
   var again = Collection()
-  for name in ["first", "second"] { again.add(name, entries) }
+  for name in ["first", "second"] { again.add(name, Tree { entries }) }
   expect make_plan(again).entries == entries
 }

@@ -1,7 +1,7 @@
 // A short way to write a tree in a test. "Work[ a b ] c" is a folder with two links, and then a
 // link.
 import ./addresses { Address }
-import ./bookmarks { Details, Entry, Link }
+import ./bookmarks { Details, Entry, Link, Tree }
 import ./collection { Collection }
 
 pub const site = "http://x.org/"
@@ -60,6 +60,6 @@ pub fn link(word: Str) -> Link {
 // The exports are named 1.html, 2.html and so on.
 pub fn collect(exports: [Str]) -> Collection {
   var found = Collection()
-  for at, text in exports { found.add("{at + 1}.html", tree(text)) }
+  for at, text in exports { found.add("{at + 1}.html", Tree { entries: tree(text) }) }
   found
 }

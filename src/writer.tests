@@ -1,5 +1,5 @@
 import ./addresses { Address }
-import ./bookmarks { Date, Link }
+import ./bookmarks { Date, Link, Tree }
 import ./reader { read_tree }
 import ./sketches { tree }
 
@@ -51,11 +51,11 @@ fn tree_of(steps: [Step]) -> List<Entry> {
 
 test "any tree reads back as it was" (steps: List<Step>) {
   entries = tree_of(steps)
-  expect read_tree(write_tree(entries)) == entries
+  expect read_tree(write_tree(entries)) == Tree { entries }
 }
 
 test "awkward text reads back as it was" {
   text = each(`</A></DL><!--`, `"' x="`, "&amp;&copy=&#65;", "\r\n\t\u{0}\u{1}\u{85}\u{a0}\u{ffff}")
   entries = tree_of([:open(text, none), :add(text, bookmarks.max_date)])
-  expect read_tree(write_tree(entries)) == entries
+  expect read_tree(write_tree(entries)) == Tree { entries }
 }
