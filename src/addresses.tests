@@ -16,6 +16,10 @@ test "spellings of one address are equivalent" {
     (`http://x.org/a|b^{c}?d=e|f`, "http://x.org/a%7Cb%5E%7Bc%7D?d=e%7cf"),
     ("http://x.org/?utm_source=mail", "http://x.org/"),
     ("http://x.org/?gclid&a=1&fbclid=2&b=3#top", "http://x.org/?a=1&b=3#top"),
+    (`javascript:go("é")`, "JAVASCRIPT:%67o%28%22%c3%A9%22)"),
+    ("javascript:a%b%2", "javascript:a%25b%252"),
+    ("javascript:%%32%32", "javascript:%2522"),
+    ("javascript:%e9", "javascript:%E9"),
   )
   expect are_equivalent(first, second)
 }
@@ -52,6 +56,13 @@ test "addresses that a site could tell apart stay distinct" {
     ("http://x.org:8080:80/", "http://x.org:8080/"),
     ("http://:80/x.org", "http:///x.org"),
     ("javascript:go('http://x.org/?gclid=1')", "javascript:go('http://x.org/')"),
+    ("javascript:go()", "javascript:Go()"),
+    ("javascript:%2522", "javascript:%22"),
+    ("javascript:a+b", "javascript:a b"),
+    ("javascript:%E8", "javascript:%E9"),
+    ("javascript:%E9", "javascript:%25E9"),
+    ("javascript%3Aa", "javascript:a"),
+    ("data:,a%20b", "data:,a b"),
     ("file:///a?gclid=1", "file:///a"),
   )
   expect not are_equivalent(first, second)

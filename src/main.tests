@@ -220,3 +220,30 @@ test "just the exports with an open list or none are named, in order" (exports: 
     expect listed.words().list().join(" ") == unfinished.join(" ")
   })
 }
+
+fn list_of(rows: [Str]) -> Text { "<DL>\n{rows.map(row => "<DT>{row}\n").join("")}</DL>\n" }
+
+test "a bookmarklet is kept once, however its code is escaped" with scenarios {
+  with_exports(() => {
+    write_file("new", list_of([
+      `<A HREF="javascript:say(%22a%20b%22,%27c%27)" ADD_DATE="1600000000">Say</A>`,
+      `<A HREF="data:text/plain,a%20b">Note</A>`,
+    ]))
+    write_file("old", list_of([
+      `<A HREF="JavaScript:say(&quot;a b&quot;,&#x27;c&#x27;)" ADD_DATE="1400000000">Say it</A>`,
+      `<A HREF="javascript:say(%22a%2520b%22,%27c%27)">Say</A>`,
+      `<A HREF="javascript:Say(&quot;a b&quot;,&#x27;c&#x27;)">Say</A>`,
+      `<A HREF="data:text/plain,a b">Note</A>`,
+    ]))
+    stdout = """
+      Read 6 links from 2 exports, kept 5, and folded away 1 duplicate.
+
+      Duplicates:
+        javascript:say(%22a%20b%22,%27c%27) "Say it" (2014-05-13) is now in /
+          kept   new:/: javascript:say(%22a%20b%22,%27c%27) "Say" (2020-09-13)
+          folded old:/: JavaScript:say("a b",'c') "Say it" (2014-05-13)
+
+      """
+    expect run_command("new old -o all") == CommandResult { stdout }
+  })
+}
