@@ -16,7 +16,16 @@ pub spec data Page {
 
 pub spec fn is_same_page(first: [u8], second: [u8]) -> Bool {
   opaque
-  first == second or (page_of(first) is some(page) and page_of(second) == some(page))
+  first == second
+    or (page_of(first) is some(page) and page_of(second) == some(page))
+    or (code_of(first) is some(code) and code_of(second) == some(code))
+}
+
+// What a browser runs for a bookmarklet, or none for any other address.
+pub spec fn code_of(address: [u8]) -> [u8]? {
+  (scheme, after_colon) = address.cut(':')
+  if scheme.lower_ascii() != "javascript" { return none }
+  (try after_colon).percent_decoded_leniently(false)
 }
 
 // The parts of a web address as they're written, or none if a browser would have to repair them.
