@@ -1,13 +1,12 @@
 # Notes
 
 ## Open questions about the spec
-- **Are a bookmarklet's escapes only spelling?** Bookmarklets have to match exactly, so one that has `"` in one export and `%22` in another is kept twice.
 - **What if copies have different keywords?** The first is kept, and the report doesn't mention the others.
 
 ## Rules that must always hold
 1. I lose no link, and get none twice: every distinct address appears exactly once in the result.
 2. Each link keeps the earliest date that any of my exports recorded for it.
-3. Two different pages are never taken for one: only listed tracking parameters are ignored.
+3. Two different pages are never taken for one: only listed tracking parameters are ignored, and two bookmarklets with different code stay two.
 4. Reading the result back gives the folder tree that was planned.
 5. Every duplicate that was folded away is in the report.
 6. My exports are never changed.

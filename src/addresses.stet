@@ -25,9 +25,23 @@ table WebScheme | default_port: Str {
 pub fn Address.new(written: Str) -> Address {
   claim result.written == written
 
-  // In a bookmarklet or a file's name, "?" and "%" may mean anything, so these have to match
+  // In any other address, such as a file's name, "?" and "%" may mean anything, so it has to match
   // exactly.
-  web_address(written) else Address { written, key: written, is_tracked: false }
+  web_address(written)
+    else bookmarklet(written)
+    else Address { written, key: written, is_tracked: false }
+}
+
+fn bookmarklet(written: Str) -> Address? {
+  claim (result is none) == (pages.code_of(written) is none)
+  claim if result is some(address) { address.written == written }
+
+  (scheme, after_colon) = written.cut(':')
+  if scheme.lower_ascii() != "javascript" { return none }
+
+  // The code needn't be UTF-8, so the key has it escaped again.
+  code = (try after_colon).percent_decode_lenient()
+  Address { written, key: "javascript:{code.percent_encode()}", is_tracked: false }
 }
 
 fn web_address(written: Str) -> Address? {

@@ -98,14 +98,17 @@ pub spec fn joined(page: Page) -> [u8] {
 
 pub spec fn key_of(address: [u8]) -> [u8] {
   opaque
-  if page_of(address) is some(page) { joined(page) } else { address }
+  if page_of(address) is some(page) { return joined(page) }
+  if code_of(address) is some(code) { "javascript:".bytes + code.url_coded() } else { address }
 }
 
 // Two different pages are never taken for one, and one page is never taken for two.
 pub proof fn keys_tell_pages_apart(first: [u8], second: [u8]) {
   claim (key_of(first) == key_of(second)) == is_same_page(first, second)
 
-  // Each key can be split back into its page, so equal keys have equal pages.
+  // Each key can be turned back into its page or its code, so equal keys have the same one.
   key_has_the_page(first)
   key_has_the_page(second)
+  key_has_the_code(first)
+  key_has_the_code(second)
 }

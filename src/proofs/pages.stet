@@ -1,4 +1,4 @@
-// Why a key can be split back into the page that it was joined from.
+// Why a key can be turned back into the page or the code that it was made from.
 part of pages
 
 proof fn key_has_the_page(address: [u8]) {
@@ -7,6 +7,18 @@ proof fn key_has_the_page(address: [u8]) {
   if page_of(address) is some(page) {
     page_is_separable(address)
     joined_splits_again(page)
+  }
+}
+
+proof fn key_has_the_code(address: [u8]) {
+  claim code_of(key_of(address)) == code_of(address)
+
+  key_has_the_page(address)
+  if code_of(address) is some(code) {
+    prove key_of(address) == "javascript".bytes + [':'] + code.url_coded()
+    cut_join("javascript", ':', code.url_coded())
+    url.decode_inverts_encode(code, false)
+    url.percent_decoded_matches_spec(code.url_coded())
   }
 }
 
