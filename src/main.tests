@@ -247,3 +247,37 @@ test "a bookmarklet is kept once, however its code is escaped" with scenarios {
     expect run_command("new old -o all") == CommandResult { stdout }
   })
 }
+
+test "a link keeps its first keyword, and the report has the others" with scenarios {
+  with_exports(() => {
+    exports = [
+      ("a", `SHORTCUTURL="w"`, ""),
+      ("b", `SHORTCUTURL="wiki"`, `SHORTCUTURL="m"`),
+      ("c", `SHORTCUTURL="wiki"`, `SHORTCUTURL="m"`),
+      ("d", `SHORTCUTURL="W"`, `SHORTCUTURL=""`),
+    ]
+    for (name, wiki, maps) in exports {
+      write_file(name, list_of([
+        "<A HREF='https://wiki.example/?q=%s' {wiki}>Wiki</A>",
+        "<A HREF='https://maps.example/?q=%s' {maps}>Maps</A>",
+      ]))
+    }
+
+    outcome = run_command("a b c d -o all")
+    expect outcome.exit_code == 0
+    expect outcome.stdout.cut_text("\n\nDuplicates:\n").0 == """
+      Read 8 links from 4 exports, kept 2, and folded away 6 duplicates.
+
+      Keywords dropped:
+        https://wiki.example/?q=%s keeps "w" and loses "wiki"
+        https://wiki.example/?q=%s keeps "w" and loses "W"
+      """
+  })
+}
+
+test "a second keyword in the same tag is reported too" with scenarios {
+  with_exports(() => {
+    write_file("odd", list_of([`<A HREF="a" SHORTCUTURL="w" SHORTCUTURL="q&amp;a">A</A>`]))
+    expect run_command("odd -o all").stdout.ends_with("  a keeps \"w\" and loses \"q&a\"\n")
+  })
+}
