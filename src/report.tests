@@ -91,3 +91,51 @@ test "each duplicate's line has its own export, folder, address, title and date"
   expect numbers
     == [exports.links.size, exports.html.size, pages.size, exports.links.size - pages.size]
 }
+
+table Keyword | text: Str {
+  empty       | ""
+  short       | "w"
+  capital     | "W"
+  spaced      | "w "
+  long        | "wiki"
+}
+
+type Keywords = List<Keyword> where it.size <= 3
+data Shortcut { page: Page, is_tracked: Bool, keywords: Keywords }
+
+fn Shortcut.address(self) -> Text {
+  "http://x.org/{@page.name}{if @is_tracked { "?gclid=1" } else { "" }}"
+}
+
+fn Shortcut.html(self) -> Text {
+  attributes = @keywords.map(keyword => " SHORTCUTURL='{keyword.text}'").join("")
+  "<DT><A HREF='{@address()}'{attributes}></A>"
+}
+
+test "every keyword is either saved or reported, once" (exports: List<List<Shortcut>>) {
+  var found = Collection()
+  for export in exports {
+    found.add("export", reader.read_tree("<DL>{export.map(each => each.html()).join("")}</DL>"))
+  }
+
+  plan = make_plan(found)
+  var expected = ""
+  for _, copies in exports.flatten().group_by(each => each.page) {
+    address = (copies.first_where(each => not each.is_tracked) else copies[0]).address()
+    keywords = Set.of(copies.flat_map(each => each.keywords.filter(word => word != :empty))).keys()
+    kept = keywords.first() else continue
+    expect plan.entries.any(entry => {
+      entry.item is :link(link)
+        and link.address.written == address
+        and link.details.attributes.get("shortcuturl") == kept.text
+    })
+
+    for lost in keywords[1..] {
+      expected.add("  {address} keeps \"{kept.text}\" and loses \"{lost.text}\"\n")
+    }
+  }
+
+  before_duplicates = describe(found, plan).cut_text("\nDuplicates:\n").0
+  expect before_duplicates.cut('\n').1
+    == if expected == "" { "" } else { "\nKeywords dropped:\n{expected}" }
+}
