@@ -1,7 +1,7 @@
 # Notes
 
 ## Open questions about the spec
-- **What if copies have different keywords?** The first is kept, and the report doesn't mention the others.
+- **Is a SHORTCUTURL a keyword if it isn't on a link?** One on a folder, or on an anchor with no address, leads nowhere and has no ADDRESS for its line. So it isn't counted as a keyword, and the report doesn't mention dropping it.
 
 ## Rules that must always hold
 1. I lose no link, and get none twice: every distinct address appears exactly once in the result.
@@ -10,7 +10,7 @@
 4. Reading the result back gives the folder tree that was planned.
 5. Every duplicate that was folded away is in the report.
 6. My exports are never changed.
-7. A merge that exits with 0 has told me of every export that may be cut off.
+7. A merge that exits with 0 has told me of every export that may be cut off, and every keyword that it dropped.
 
 ## Other rules
 - A file has to have the bookmark doctype or a DL list. Missing and extra list tags are tolerated, so a file that's cut off between two tags is read as far as it goes, with a warning. A `</DL>` with no list open closes nothing. An export with no outer list, such as Safari's, gets no warning if it's cut between two of its top folders.
@@ -24,6 +24,7 @@
 - A date that's missing, zero, negative or not a number counts as unknown. One that would be after the year 5138 is taken to be in milliseconds or microseconds.
 - The descriptions and tags of all copies are pooled. A description is left out if an earlier one has all of it, but not if a later one does. Any other attribute, such as an icon or a keyword, keeps its first value that isn't empty. A folder keeps its earliest date too.
 - `http` and `https`, `www.`, a trailing slash, a fragment and the order of parameters all make a different address.
+- A line under "Keywords dropped" has the address as it's saved. A tag with several SHORTCUTURLs has several keywords.
 - A web address that a browser would have to repair has to match exactly: one with no host, or with a backslash, a tab or a line break before its query.
 - A tracking parameter's name has to match in case. One whose value has a semicolon isn't ignored, since another parameter may follow that.
 - Folder names are compared without regard to case, and two folders of one name in one place become one, even within an export.

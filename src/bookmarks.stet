@@ -13,7 +13,14 @@ pub data Details {
   attributes: Map<Text, Text> = Map(),  // Everything else, such as its icon and its tags.
 }
 
-pub data Link { address: Address, details: Details }
+pub const keyword_attribute = "shortcuturl"
+
+pub data Link {
+  address: Address,
+  details: Details,
+  extra_keywords: List<Text> = [],  // Any that its tag has after the one in its details.
+}
+
 pub type Item = folder(Details) | link(Link)
 
 // A tree is a list of entries in reading order, like an outline, so that no depth of nesting can

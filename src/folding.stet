@@ -1,5 +1,5 @@
 // Folds the copies of a link, or of a folder, into one.
-import ./bookmarks { Date, Details, Link }
+import ./bookmarks { Date, Details, Link, keyword_attribute }
 import ./titles
 
 // Any date at all counts as earlier than none.
@@ -16,8 +16,20 @@ pub fn fold_links(copies: [Link]) -> Link {
   claim any each in copies { each.details.title == result.details.title }
 
   cleanest = copies.first_where(link => not link.address.is_tracked) else copies[0]
-  details = fold_details(copies.map(link => link.details), titles.most_useful(copies))
+  var details = fold_details(copies.map(link => link.details), titles.most_useful(copies))
+  if all_keywords(copies) is [kept, ..] { details.attributes[keyword_attribute] = kept }
   Link { address: cleanest.address, details }
+}
+
+// Each different keyword that the copies have, in order. The link only keeps the first.
+pub fn all_keywords(copies: [Link]) -> List<Text> {
+  var keywords = Set<Text>()
+  for link in copies {
+    if link.details.attributes.get(keyword_attribute) is some(keyword) { keywords.add(keyword) }
+    keywords.extend(link.extra_keywords)
+  }
+
+  keywords.keys().filter(keyword => not keyword.is_empty())
 }
 
 pub fn fold_details(copies: [Details], title: Str) -> Details {

@@ -3,7 +3,7 @@
 // The format never closes its DT, DD and P tags, and browsers disagree on where they go. So only DL
 // sets the nesting: a list belongs to the folder heading just before it, if there is one.
 import ./addresses { Address }
-import ./bookmarks { Date, Details, Entry, Item, Link, Tree }
+import ./bookmarks { Date, Details, Entry, Item, Link, Tree, keyword_attribute }
 import ./tokens { Tag, Token, Tokenizer }
 
 pub data NotAnExport {}
@@ -117,6 +117,7 @@ type Field = title | description
 type Draft {
   address: Address?,
   details: Details,
+  extra_keywords: List<Text> = [],
   open_field: Field? = :title,
   has_row_ended: Bool = false,  // A folder may still get its list, but any more text is another's.
 }
@@ -149,7 +150,7 @@ fn Builder.start_tag(edit self, tag: Tag) {
     "a" => {
       address = address_of(tag) else return
       @finish_item()
-      @draft = Draft { address, details: details_of(tag) }
+      @draft = Draft { address, details: details_of(tag), extra_keywords: extra_keywords_of(tag) }
     }
     "dl" => {
       follows_heading = @draft is some(draft) and draft.address is none
@@ -201,7 +202,7 @@ fn Builder.finish_item(edit self) {
   }
 
   item: Item = if draft.address is some(address) {
-    :link(Link { address, details })
+    :link(Link { address, details, extra_keywords: draft.extra_keywords })
   } else {
     :folder(details)
   }
@@ -225,6 +226,10 @@ fn details_of(tag: Tag) -> Details {
     added: parse_date(tag.attributes.get("add_date") else ""),
     attributes: tag.attributes.filter((name, _) => is_other_attribute(name)),
   }
+}
+
+fn extra_keywords_of(anchor: Tag) -> List<Text> {
+  anchor.repeats.filter(((name, _)) => name == keyword_attribute).map(((_, value)) => copy value)
 }
 
 fn is_other_attribute(name: Str) -> Bool {

@@ -3,6 +3,7 @@ import printf
 import time
 import ./bookmarks { Link }
 import ./collection { Collection, top_level }
+import ./folding
 import ./plan { Choice, Plan }
 
 pub fn describe(found: Collection, plan: Plan) -> Text {
@@ -10,6 +11,7 @@ pub fn describe(found: Collection, plan: Plan) -> Text {
     + section("Exports that may be cut off", found.cut_off_names)
     + section("Folders paired by their contents", paired_folders(found, plan))
     + section("Folders left out because everything in them moved", emptied_folders(plan))
+    + section("Keywords dropped", plan.choices.flat_map(choice => dropped_keywords(choice)))
     + section("Duplicates", plan.choices.flat_map(choice => duplicates(found, plan, choice)))
 
   // Titles come from web pages, so they mustn't be able to control a terminal or forge a line.
@@ -45,6 +47,12 @@ fn emptied_folders(plan: Plan) -> List<Text> {
   }
 
   paths
+}
+
+fn dropped_keywords(choice: Choice) -> List<Text> {
+  keywords = folding.all_keywords(choice.copies.map(each => each.link))
+  kept = keywords.first() else return []
+  keywords[1..].map(lost => "{choice.link.address.written} keeps \"{kept}\" and loses \"{lost}\"")
 }
 
 fn duplicates(found: Collection, plan: Plan, choice: Choice) -> List<Text> {

@@ -153,14 +153,18 @@ class Collector(HTMLParser):
         if "<" in tag or strands_an_address(tag, attrs):
             raise self.broken_tag()
 
-        attributes = {}
+        attributes, repeats = {}, []
         for name, value in attrs:
             if NEEDS_QUOTES.search(name):
                 raise self.broken_tag()
             if value and ("<" in value or '"' in value or "'" in value):
                 self.check_value(name, value)
-            attributes.setdefault(name, decode_attribute(value or ""))
-        self.tokens.append(Token.start(Tag(tag, attributes)))
+            decoded = decode_attribute(value or "")
+            if name in attributes:
+                repeats.append((name, decoded))
+            else:
+                attributes[name] = decoded
+        self.tokens.append(Token.start(Tag(tag, attributes, repeats)))
         self.is_in_empty_anchor = tag == "a" and not attributes.get("href")
 
     def handle_endtag(self, tag):

@@ -3,7 +3,12 @@
 import glue
 
 // The names of tags and attributes are in lower case, and character references are decoded.
-pub data Tag { name: Text, attributes: Map<Text, Text> }
+pub data Tag {
+  name: Text,
+  attributes: Map<Text, Text>,
+  // The later values of attributes that are given more than once.
+  repeats: List<(Text, Text)> = [],
+}
 
 pub type Token = doctype(Text) | start(Tag) | end(Text) | text(Text)
 

@@ -1,12 +1,16 @@
-fn start(name: Str, attributes: List<(Text, Text)> = []) -> Token {
-  :start(Tag { name, attributes: Map.of_pairs(attributes) })
+fn start(
+  name: Str,
+  attributes: List<(Text, Text)> = [],
+  repeats: List<(Text, Text)> = [],
+) -> Token {
+  :start(Tag { name, attributes: Map.of_pairs(attributes), repeats })
 }
 
 test "tags, attributes and text are split apart" {
   expect Tokenizer.tokenize(`<!DOCTYPE x><!-- <b> --><A HREF='u' ID=v Id=w FOLDED>Q &amp; A</A>`)
     == [
       :doctype("DOCTYPE x"),
-      start("a", [("href", "u"), ("id", "v"), ("folded", "")]),
+      start("a", [("href", "u"), ("id", "v"), ("folded", "")], repeats: [("id", "w")]),
       :text("Q & A"),
       :end("a"),
     ]
