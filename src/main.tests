@@ -281,3 +281,12 @@ test "a second keyword in the same tag is reported too" with scenarios {
     expect run_command("odd -o all").stdout.ends_with("  a keeps \"w\" and loses \"q&a\"\n")
   })
 }
+
+test "a description that a later one has all of is left out" with scenarios {
+  with_exports(() => {
+    write_file("new", list_of(["<A HREF=a>A</A><DD>one"]))
+    write_file("old", list_of(["<A HREF=a>A</A><DD>one\ntwo"]))
+    expect run_command("new old -o all").exit_code == 0
+    expect (read_file("all") else "").contains("<DD>one&#10;two\n")
+  })
+}
