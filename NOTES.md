@@ -11,6 +11,7 @@
 5. Every duplicate that was folded away is in the report.
 6. My exports are never changed.
 7. A merge that exits with 0 has told me of every export that may be cut off, and every keyword that it dropped.
+8. Merging a result again with its own exports, in any order, changes no link's description.
 
 ## Other rules
 - A file has to have the bookmark doctype or a DL list. Missing and extra list tags are tolerated, so a file that's cut off between two tags is read as far as it goes, with a warning. A `</DL>` with no list open closes nothing. An export with no outer list, such as Safari's, gets no warning if it's cut between two of its top folders.
@@ -22,7 +23,7 @@
 - A live bookmark with no site becomes a link to its feed. An anchor with neither isn't a link, and its title and description are dropped. Separators, and markup inside titles, are dropped, and runs of spaces in a title become one.
 - An unescaped anchor in a description is a bookmark. In a folder's description it also ends the folder, whose contents then move up a level.
 - A date that's missing, zero, negative or not a number counts as unknown. One that would be after the year 5138 is taken to be in milliseconds or microseconds.
-- The descriptions and tags of all copies are pooled. A description is left out if an earlier one has all of it, but not if a later one does. Any other attribute, such as an icon or a keyword, keeps its first value that isn't empty. A folder keeps its earliest date too.
+- The descriptions and tags of all copies are pooled. A description, whether a link's or a folder's, is left out if one other copy's, earlier or later, has all of it as whole lines in a row. Of equal ones, the first stays. Any other attribute, such as an icon or a keyword, keeps its first value that isn't empty. A folder keeps its earliest date too.
 - `http` and `https`, `www.`, a trailing slash, a fragment and the order of parameters all make a different address.
 - A line under "Keywords dropped" has the address as it's saved. A tag with several SHORTCUTURLs has several keywords.
 - A web address that a browser would have to repair has to match exactly: one with no host, or with a backslash, a tab or a line break before its query.

@@ -43,14 +43,18 @@ pub fn fold_details(copies: [Details], title: Str) -> Details {
 
 fn earliest_date(copies: [Details]) -> Date? { copies.filter_map(details => details.added).min() }
 
+// A description is left out if another has all of it, as whole lines in a row.
 fn all_descriptions(copies: [Details]) -> Text {
-  var joined = "\n"
+  // With a line break at each end, a text can only match whole lines.
+  var distinct = Set<Text>()
   for details in copies {
-    if details.description.is_empty() or joined.contains("\n{details.description}\n") { continue }
-    joined.add("{details.description}\n")
+    if not details.description.is_empty() { distinct.add("\n{details.description}\n") }
   }
 
-  joined.trim()
+  // The reader leaves no CR in a description, so no match can span two. Each text matches itself.
+  texts = distinct.keys()
+  joined = texts.join("\r")
+  texts.filter(text => joined.count(text) == 1).map(text => copy text.trim()).join("\n")
 }
 
 // Tags are pooled. Any other attribute keeps its first value that isn't empty.

@@ -29,3 +29,8 @@ test "descriptions and tags are pooled, and other attributes keep their first va
   expect fold_details(copies, "")
     == noted("Good\nfast\nGo", [("icon", "first"), ("tags", "b,a,c"), ("shortcuturl", "g")])
 }
+
+test "a description stays if it takes two others to make it up" {
+  copies = [noted("a\nb", []), noted("c\nd", []), noted(each("b\nc", "b\n\nc"), [])]
+  expect fold_details(copies, "").description == "a\nb\nc\nd\n{copies[2].description}"
+}
