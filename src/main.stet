@@ -25,6 +25,8 @@ Options is cli.Cli { exports as "EXPORT", out as "-o --out FILE" }
 
 type Failure { message: Text }
 
+fn standard_output() -> Path { "/dev/stdout" }
+
 // Nothing is saved but HTML that has been read back and found to be the planned tree, and the plan
 // is for the exports that the command line names.
 claim before save(html, options) {
@@ -47,6 +49,17 @@ claim before save(_, options) {
     }
   }
 }
+
+// Nothing is saved or printed until standard output has been found to be none of the named files.
+claim before save(_, options) {
+  every file in options.exports + [options.out] {
+    any io.is_same_file(named, stream) returned is_same {
+      named == file.path() and stream == standard_output() and not is_same
+    }
+  }
+}
+
+claim before io.write_stdout(_) { save returned _ }
 
 claim never uses files except [files.read, save]
 
