@@ -167,6 +167,12 @@ fn run(options: Options) {
     }
   }
 
+  for file in options.exports + [options.out] {
+    if io.is_same_file(file.path(), standard_output()) {
+      fail Failure { message: "{file} is also standard output; send the report somewhere else" }
+    }
+  }
+
   found = read_exports(options.exports)
   for name in found.cut_off_names { warn_of_cut(name) }
 
