@@ -16,9 +16,13 @@ pub fn fold_links(copies: [Link]) -> Link {
   claim any each in copies { each.details.title == result.details.title }
 
   cleanest = copies.first_where(link => not link.address.is_tracked) else copies[0]
-  var details = fold_details(copies.map(link => link.details), titles.most_useful(copies))
+  details = fold_details(copies.map(link => link.details), titles.most_useful(copies))
+  Link { address: cleanest.address, details: with_first_keyword(details, copies) }
+}
+
+fn with_first_keyword(take details: Details, copies: [Link]) -> Details {
   if all_keywords(copies) is [kept, ..] { details.attributes[keyword_attribute] = kept }
-  Link { address: cleanest.address, details }
+  details
 }
 
 // Each different keyword that the copies have, in order. The link only keeps the first.
