@@ -84,6 +84,15 @@ fn read_exports(exports: [cli.File]) -> Collection {
     }
   }
 
+  // It names each export that may be cut off.
+  claim if succeeds {
+    every file in exports {
+      any read_export(named) returned tree {
+        identical(named, file) and (not tree.may_be_cut_off or result.cut_off_names.has("{file}"))
+      }
+    }
+  }
+
   var found = Collection()
   for file in exports { found.add("{file}", read_export(file)) }
   found

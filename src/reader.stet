@@ -28,12 +28,29 @@ pub spec fn sightings_in(entries: [Entry]) -> [Sighting] {
     .map(link => Sighting { address: link.address.written, added: link.details.added })
 }
 
+// How many lists are open after these tokens. An end tag with none open closes nothing.
+spec fn open_lists(all_tokens: [Token]) -> Int {
+  last = all_tokens.last() else return 0
+  before = open_lists(all_tokens[..all_tokens.size - 1])
+  match last {
+    :start(tag) if tag.name == "dl" => before + 1
+    :end(name) if name == "dl" and before > 0 => before - 1
+    else => before
+  }
+}
+
+spec fn is_unfinished(all_tokens: [Token]) -> Bool {
+  open_lists(all_tokens) > 0
+    or not any token in all_tokens { token is :start(tag) and tag.name == "dl" }
+}
+
 pub fn read_tree(source: Str) -> Tree {
   claim if succeeds {
     any Tokenizer.tokenize(given) returned all_tokens {
       given == source
         and count_anchors(source) <= all_tokens.sum(token => anchors_in(token))
         and sightings_in(result.entries) == all_tokens.filter_map(token => sighting_in(token))
+        and result.may_be_cut_off == is_unfinished(all_tokens)
     }
   }
 
@@ -80,10 +97,12 @@ fn anchors_in(token: Token) -> Int {
 fn build_tree(all_tokens: [Token]) -> Tree {
   // No arrangement of tags loses a link, invents one or gives one another's date.
   claim sightings_in(result.entries) == all_tokens.filter_map(token => sighting_in(token))
+  claim result.may_be_cut_off == is_unfinished(all_tokens)
 
   var builder = Builder {}
   for at, token in all_tokens {
     invariant builder.sightings() == all_tokens[..at].filter_map(each => sighting_in(each))
+    invariant builder.outer_depths.size == open_lists(all_tokens[..at])
 
     match token {
       :start(tag) => builder.start_tag(tag)
