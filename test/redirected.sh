@@ -40,3 +40,17 @@ cp new copy
 grep -q '^Duplicates:' copy
 "$PROGRAM" new old --out f --replace | grep -q '^Duplicates:'
 "$PROGRAM" new old --out f --replace > /dev/null
+
+# An export isn't changed by a refusal, a warning or an error either.
+code=0
+"$PROGRAM" new old --out f --replace >> old 2>&1 || code=$?
+test "$code" = 1
+code=0
+"$PROGRAM" gone old --out f --replace 2>> hard-old || code=$?
+test "$code" = 1
+cmp old "$examples/desktop.html"
+
+echo '<DL>' > part
+"$PROGRAM" part --out f --replace > report 2>> part
+grep -qx '  part' report
+test "$(cat part)" = '<DL>'
