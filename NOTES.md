@@ -2,6 +2,7 @@
 
 ## Open questions about the spec
 - **Is a SHORTCUTURL a keyword if it isn't on a link?** One on a folder, or on an anchor with no address, leads nowhere and has no ADDRESS for its line. So it isn't counted as a keyword, and the report doesn't mention dropping it.
+- **What if standard error is an export, as with `>> export 2>&1`?** A message would change that export, so none is printed, unless the command line is wrong. The exit code and the report are as they would have been.
 
 ## Rules that must always hold
 1. I lose no link, and get none twice: every distinct address appears exactly once in the result.

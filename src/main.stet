@@ -126,8 +126,14 @@ fn read_export(file: cli.File) -> Tree {
   }
 }
 
-fn warn_of_cut(name: Str) {
-  Log.line("bookmark-merger: {system.unquoted_line(name)} may be cut off, so links may be missing")
+// Prints a line on standard error, unless that would change an export.
+fn tell(message: LogLine, exports: [cli.File]) {
+  if not exports.any(file => is_standard_error(file)) { Log.line("bookmark-merger: {message}") }
+}
+
+// A file that can't be looked at mustn't silence the message that says so.
+fn is_standard_error(file: cli.File) -> Bool {
+  io.is_same_file(file.path(), "/dev/stderr") catch _ { false }
 }
 
 fn reads_back(html: Str, entries: [Entry]) -> Bool {
@@ -183,7 +189,9 @@ fn run(options: Options) {
   }
 
   found = read_exports(options.exports)
-  for name in found.cut_off_names { warn_of_cut(name) }
+  for name in found.cut_off_names {
+    tell("{system.unquoted_line(name)} may be cut off, so links may be missing", options.exports)
+  }
 
   plan = make_plan(found)
   html = writer.write_tree(plan.entries)
@@ -209,7 +217,8 @@ fn main() -> u8 {
       io.Error(error) => "{error.unquoted()}"
     }
 
-    return io.report(1, "bookmark-merger: {system.unquoted_line(message)}")
+    tell(system.unquoted_line(message), options.exports)
+    return 1
   }
 
   0
