@@ -31,7 +31,7 @@
 - A tracking parameter's name has to match in case. One whose value has a semicolon isn't ignored, since another parameter may follow that.
 - Folder names are compared without regard to case, and two folders of one name in one place become one, even within an export.
 - Subfolders of one name under a renamed parent become one, unless one of them is paired elsewhere. If that would put two folders of one export together, the name wins and the pair is withdrawn.
-- Folders of the same name are paired first, and then those with the most in common. Catch-all folders are never paired by contents. src/roles.stet lists their names, and src/titles.stet the placeholder titles. Both lists are in English.
+- Folders of the same name are paired first, and then those with the largest fraction of their links in common. Catch-all folders are never paired by contents. src/roles.stet lists their names, and src/titles.stet the placeholder titles. Both lists are in English.
 - A folder that the merge empties is left out and named in the report. One that was empty in every export that has it stays.
 - The report's dates are in UTC. It's printed after the output is saved, and if printing fails, the output stays and the exit code is 1.
 - Standard output is refused as the output or an export under any name, even if it's a pipe or a device. So `--out /dev/stdout` is refused.

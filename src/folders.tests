@@ -1,3 +1,4 @@
+import ./drawers { Drawers, collect_drawers, overlap_of, source_of }
 import ./generated { Exports, Page, Step, exports_of }
 import ./sketches { collect }
 
@@ -44,6 +45,11 @@ test "the subfolders of a renamed folder are matched by name" {
 test "a folder is paired with its best match, and not with that one's parent" {
   expect merged(["Dev[ Go[ a b ] ]", "Golang[ a b ]"]) == "/Dev Dev/Go=Golang"
   expect merged(["Dev[ Go[ a b c ] d ]", "Go[ a b c d ]"]) == "/Dev Dev/Go=Go"
+}
+
+test "the larger fraction of links in common beats the larger number" {
+  expect merged(["Cooking[ a b c ]", "Food[ a b c d e ] Recipes[ a b ]"])
+    == "/Cooking=Recipes /Food"
 }
 
 test "folders that one export keeps apart aren't paired" {
@@ -203,4 +209,29 @@ test "alike folders are only left apart if some export has both" (exports: FewEx
 fn addresses_in(found: Collection, source: Size) -> Set<Text> {
   links = found.links.filter(each => each.origin.parent == source)
   Set.of(links.map(each => copy each.link.address.written))
+}
+
+test "alike folders only give way to pairs that are at least as good" (all: Drawers) {
+  found = collect_drawers(all)
+  folders = merge_folders(found)
+  by_source = Map.of_pairs(List.filled_by(all.size, at => (source_of(found, at), all[at])))
+  for a, first in by_source {
+    for b, second in by_source {
+      overlap = overlap_of(first, second) else continue
+      var joined = UnionFind()
+      for pair in folders.pairs {
+        made = overlap_of(by_source[pair.first], by_source[pair.second]) else panic("not alike")
+        if made.merit() >= overlap.merit() { _ = joined.union(pair.first, pair.second) }
+      }
+
+      // Those pairs alone have joined the two, or have given each a folder of the same export.
+      var ours = Set<Int>(), theirs = Set<Int>()
+      for source, drawer in by_source {
+        if joined.find(source) == joined.find(a) { ours.add(drawer.export) }
+        if joined.find(source) == joined.find(b) { theirs.add(drawer.export) }
+      }
+
+      expect ours.has_any(theirs)
+    }
+  }
 }

@@ -13,7 +13,8 @@ pub data Likeness {
 // One link in common is too easily a coincidence.
 fn is_largely_the_same(shared: Size, total: Size) -> Bool { shared >= 2 and 2 * shared > total }
 
-// Returns the best pairs first: those with the same name, and then those with the most in common.
+// Returns the best pairs first: those with the same name, and then those with the largest fraction
+// of their links in common.
 //
 // A renamed folder may have gained subfolders, or may hold nothing else. So folders are compared by
 // the links directly in them, which wins a tie, and again by all the links below them.
