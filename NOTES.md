@@ -30,6 +30,7 @@
 - A web address that a browser would have to repair has to match exactly: one with no host, or with a backslash, a tab or a line break before its query.
 - A tracking parameter's name has to match in case. One whose value has a semicolon isn't ignored, since another parameter may follow that.
 - Folder names are compared without regard to case, and two folders of one name in one place become one, even within an export.
+- PERSONAL_TOOLBAR_FOLDER and UNFILED_BOOKMARKS_FOLDER only mark a folder if their value is `true`, and one with both is a toolbar. A folder for unfiled links is a catch-all, whatever its name.
 - Subfolders of one name under a renamed parent become one, unless one of them is paired elsewhere. If that would put two folders of one export together, the name wins and the pair is withdrawn.
 - Folders of the same name are paired first, and then those with the largest fraction of their links in common. Catch-all folders are never paired by contents. src/roles.stet lists their names, and src/titles.stet the placeholder titles. Both lists are in English.
 - A folder that the merge empties is left out and named in the report. One that was empty in every export that has it stays.

@@ -28,6 +28,13 @@ test "toolbars are one folder, whatever they're called" {
   expect merged(["*Bar[ News[ a ] ]", "*Leiste[ News[ b ] ]"]) == "/Bar=Leiste Bar/News=News"
 }
 
+test "folders for unfiled links are one folder, whatever they're called and wherever they are" {
+  expect merged(["~Other_Bookmarks[ a b ]", "~Weitere_Lesezeichen[ a ]"])
+    == "/Other Bookmarks=Weitere Lesezeichen"
+  expect merged(["*Bar[ ] ~Loose[ ]", "Old[ ~Weitere[ ] ] Misc[ ]"])
+    == "/Bar /Loose=Weitere /Old /Misc"
+}
+
 test "a renamed or moved folder is recognized by its links" {
   expect merged(["Recipes[ a b c ]", "Cooking[ a b c d ]"]) == "/Recipes=Cooking"
   expect merged(["Home[ Food[ a b ] ]", "Food[ a b ]"]) == "/Home Home/Food=Food"
@@ -93,6 +100,9 @@ test "paired folders are from different exports, and do share most of their link
   for pair in folders.pairs {
     expect folders.id_by_source[pair.first] == folders.id_by_source[pair.second]
     expect exports.folders[pair.first].export != exports.folders[pair.second].export
+    expect [pair.first, pair.second].all(
+      id => exports.folders[id].path.last()?.is_subject() == true
+    )
     expect pair.shared >= 2 and pair.shared > pair.total - pair.shared
     expect [false, true].any(with_subfolders => {
       first = pages_in(exports, pair.first, with_subfolders)
@@ -102,7 +112,9 @@ test "paired folders are from different exports, and do share most of their link
   }
 }
 
-test "folders with one path are merged, and no others without a reason" (steps: List<Step>) {
+test "folders with one path or mark are merged, and no others without a reason" (
+  steps: List<Step>,
+) {
   exports = exports_of(steps)
   folders = merge_folders(exports.collect())
   ids = folders.id_by_source
@@ -112,11 +124,15 @@ test "folders with one path are merged, and no others without a reason" (steps: 
   for a, first in exports.folders {
     for b, second in exports.folders {
       if first.path == second.path { expect ids[a] == ids[b] }
-      if first.path.last() != second.path.last() { continue }
 
-      are_toolbars = first.path.last() == :toolbar
-      if are_toolbars { expect ids[a] == ids[b] }
-      if are_toolbars or ids[first.parent] == ids[second.parent] { _ = related.union(a, b) }
+      mark = first.path.last()?.mark else ""
+      has_one_mark = mark != "" and second.path.last()?.mark == mark
+      if has_one_mark { expect ids[a] == ids[b] }
+
+      has_one_name = first.path.last() == second.path.last()
+      if has_one_mark or (has_one_name and ids[first.parent] == ids[second.parent]) {
+        _ = related.union(a, b)
+      }
     }
   }
 

@@ -15,13 +15,18 @@ pub table Spelling | prefix: Str | suffix: Str {
   tracked          | ""          | "?utm_source=x"
 }
 
-pub table Name | title: Str {
-  work         | "Work"
-  home         | "Home"
-  tax          | "Tax"
-  misc         | "Misc"
-  toolbar      | "Bar"
+// A folder's title, and the attribute that a browser marks it with.
+pub table Name | title: Str | mark: Str {
+  work         | "Work"     | ""
+  home         | "Home"     | ""
+  tax          | "Tax"      | ""
+  misc         | "Misc"     | ""
+  toolbar      | "Bar"      | "PERSONAL_TOOLBAR_FOLDER"
+  unfiled      | "Loose"    | "UNFILED_BOOKMARKS_FOLDER"
+  also_unfiled | "Weitere"  | "UNFILED_BOOKMARKS_FOLDER"
 }
+
+pub fn Name.is_subject(self) -> Bool { self is :work | :home | :tax }
 
 pub table Title | text: Str           | usefulness: Int {
   blank         | ""                  | 0
@@ -74,7 +79,7 @@ fn Exports.open_folder(edit self, parent: Size, name: Name) -> Size {
   path = @folders[parent].path + [name]
   @folders.push(SourceFolder { export: @html.size - 1, parent, path })
 
-  role = if name is :toolbar { ` PERSONAL_TOOLBAR_FOLDER="true"` } else { "" }
+  role: Text = if name.mark == "" { "" } else { " {name.mark}=\"true\"" }
   @write("<DT><H3{role}>{name.title}</H3>\n<DD>{number}\n<DL><p>")
   number
 }
@@ -136,8 +141,8 @@ pub fn Exports.best_placed(self, merged: Folders, copies: [SourceLink]) -> Size 
     path = @merged_path(merged, each.folder)
     neighbors = @links.filter(link => @merged_path(merged, link.folder) == path)
     (
-      -path.count(name => name is :work | :home | :tax),
-      path.count(name => name is :misc),
+      -path.count(name => name.is_subject()),
+      path.count(name => name is :misc | :unfiled | :also_unfiled),
       path.is_empty(),
       Set.of(neighbors.map(link => link.seen.page)).size,
     )

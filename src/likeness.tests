@@ -23,5 +23,6 @@ test "folders are compared with and without their subfolders, and the best pair 
 
 test "catch-all folders, and those of one export, aren't compared" {
   expect alike(["Unsorted[ a b ]", "B[ a b ]", "*Bar[ a b ]", "a b"]) == []
+  expect alike(["~Loose[ a b ]", "B[ a b ]"]) == []
   expect alike(["A[ a b ] B[ a b ]"]) == []
 }

@@ -290,3 +290,21 @@ test "a description that a later one has all of is left out" with scenarios {
     expect (read_file("all") else "").contains("<DD>one&#10;two\n")
   })
 }
+
+test "the folders for unfiled links become one, under the first one's name" with scenarios {
+  with_exports(() => {
+    write_file("new", html("~Other_Bookmarks[ 1|One 2|Two ]"))
+    write_file("old", html("~Weitere_Lesezeichen[ 1|One ]"))
+    stdout = """
+      Read 3 links from 2 exports, kept 2, and folded away 1 duplicate.
+
+      Duplicates:
+        http://x.org/1 "One" (no date) is now in /Other Bookmarks
+          kept   new:/Other Bookmarks: http://x.org/1 "One" (no date)
+          folded old:/Weitere Lesezeichen: http://x.org/1 "One" (no date)
+
+      """
+    expect run_command("new old -o all") == CommandResult { stdout }
+    expect read_file("all") == read_file("new")
+  })
+}

@@ -32,3 +32,10 @@ expect role_of(Details { title: each("", "MISC", "Imported From IE", "Imported (
   == :catch_all
 
 expect role_of(Details { title: each("Recipes", "Imported cheese", "Other people") }) == :subject
+
+expect role_of(Details {
+  title: "Recipes",
+  attributes: Map.of_pairs([
+    (each("personal_toolbar_folder", "unfiled_bookmarks_folder"), each("false", "")),
+  ]),
+}) == :subject

@@ -41,10 +41,11 @@ pub fn tree(text: Str) -> List<Entry> {
   entries
 }
 
-// A star before a folder's name marks it as the toolbar.
+// A star before a folder's name marks it as the toolbar, and a tilde as the one for unfiled links.
 fn folder(word: Str) -> Details {
-  var details = Details { title: word.trim_prefix("*").replace("_", " ") }
+  var details = Details { title: word.trim_prefix("*").trim_prefix("~").replace("_", " ") }
   if word.starts_with("*") { details.attributes["personal_toolbar_folder"] = "true" }
+  if word.starts_with("~") { details.attributes["unfiled_bookmarks_folder"] = "true" }
   details
 }
 
