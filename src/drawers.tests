@@ -31,6 +31,9 @@ pub fn source_of(found: Collection, at: Size) -> Size {
   (parent else panic("every drawer was collected")) + 1
 }
 
+// How the report names it.
+pub fn Drawer.place(self, at: Size) -> Text { "{@export}.html:/Imported {at}/{@label.name}" }
+
 fn Drawer.links(self, with_subfolder: Bool) -> Set<Text> {
   Set.of(List.filled_by(if with_subfolder { @size + @below } else { @size }, at => "{@start + at}"))
 }

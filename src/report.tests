@@ -1,4 +1,6 @@
+import graph { UnionFind }
 import ./bookmarks
+import ./drawers { Drawers, collect_drawers, overlap_of, source_of }
 import ./folders { Folders }
 import ./generated { Exports, Name, Page, Sighting, Step, exports_of, folded }
 import ./plan { make_plan }
@@ -33,6 +35,82 @@ test "the report has each pair of folders, each emptied folder and each duplicat
         folded 2.html:/Misc: http://x.org/b "" (no date)
 
     """
+}
+
+// The lines under a heading, without their margin.
+fn lines_under(heading: Str, text: Str) -> List<Text> {
+  rest = text.cut_text("\n\n{heading}:\n").1 else return []
+  rest.cut_text("\n\n").0.lines().map(line => copy line.trim_prefix("  "))
+}
+
+const paired = "Folders paired by their contents"
+const left_out = "Folders left out because everything in them moved"
+
+test "a pair with many links is listed, and so is a catch-all that it empties" {
+  text = report_on(["Travel[ 1 2 3 4 5 6 ]", "Trips[ 2 3 4 5 6 7 8 ] Unsorted[ 1 ]"])
+  expect text.cut_text("\n\nDuplicates:\n").0 == """
+    Read 14 links from 2 exports, kept 8, and folded away 6 duplicates.
+
+    Folders paired by their contents:
+      1.html:/Travel and 2.html:/Trips share 5 of 8 links
+
+    Folders left out because everything in them moved:
+      /Unsorted
+    """
+}
+
+test "a pair that lost, or was withdrawn, isn't listed" {
+  lost = report_on(["Cooking[ 1 2 3 ]", "Food[ 1 2 3 4 5 ] Recipes[ 1 2 ]"])
+  expect lines_under(paired, lost) == ["1.html:/Cooking and 2.html:/Recipes share 2 of 3 links"]
+
+  withdrawn = report_on(["A[ a b c Tax[ p q ] ]", "B[ a b c Tax[ z ] ] Old[ p q ]"])
+  expect lines_under(paired, withdrawn) == ["1.html:/A and 2.html:/B share 3 of 3 links"]
+}
+
+test "every pair and every folder left out is listed, however many and however large" {
+  var new = "", old = "", pairs = List<Text>(), emptied = List<Text>()
+  for n in 1..=120 {
+    size = if n == 1 { 1200 } else { 130 - n }
+    links = List.filled_by(size, at => "{n}/{at}").join(" ")
+    new.add("New{n}[ {links} ] ")
+    old.add("Old{n}[ {links} {n}/extra ] Imported_{n}[ {n}/0 ] ")
+    pairs.push("1.html:/New{n} and 2.html:/Old{n} share {size} of {size + 1} links")
+    emptied.push("/Imported {n}")
+  }
+
+  text = report_on([new, old])
+  expect lines_under(paired, text) == pairs
+  expect lines_under(left_out, text) == emptied
+}
+
+test "the listed pairs have their true counts, and account for every merge by contents" (
+  all: Drawers,
+) {
+  var true_lines = Map<Text, (Size, Size)>()
+  for a, first in all {
+    for b, second in all {
+      overlap = overlap_of(first, second) else continue
+      counts = "{overlap.shared} of {overlap.total}"
+      true_lines["{first.place(a)} and {second.place(b)} share {counts} links"] = (a, b)
+    }
+  }
+
+  found = collect_drawers(all)
+  plan = make_plan(found)
+  var listed = UnionFind()
+  for line in lines_under(paired, describe(found, plan)) {
+    expect true_lines.has(line)
+    (a, b) = true_lines[line]
+    expect listed.find(a) != listed.find(b)
+    _ = listed.union(a, b)
+  }
+
+  ids = List.filled_by(all.size, at => plan.folders.id_by_source[source_of(found, at)])
+  for a in 0..all.size {
+    for b in 0..a {
+      expect (listed.find(a) == listed.find(b)) == (ids[a] == ids[b])
+    }
+  }
 }
 
 expect report_on(["a"]) == "Read 1 link from 1 export, kept 1, and folded away 0 duplicates.\n"
@@ -90,6 +168,41 @@ test "each duplicate's line has its own export, folder, address, title and date"
   numbers = text.lines()[0].words().filter_map(word => word.trim_chars(",").to_int())
   expect numbers
     == [exports.links.size, exports.html.size, pages.size, exports.links.size - pages.size]
+}
+
+// The merged paths that get a link, or that are empty in every export that has them.
+fn lasting_paths(exports: Exports, merged: Folders) -> List<List<Name>> {
+  paths = List.filled_by(exports.folders.size, folder => exports.merged_path(merged, folder))
+  var lasting = paths.filter(path => {
+    not exports.links.any(link => paths[link.folder] == path)
+      and not exports.folders.any(folder => paths[folder.parent] == path)
+  })
+
+  for _, copies in exports.links.group_by(link => link.seen.page) {
+    lasting.push(paths[copies[exports.best_placed(merged, copies)].folder])
+  }
+
+  lasting
+}
+
+test "every folder is either saved or listed as left out, once" (steps: List<Step>) {
+  exports = exports_of(steps)
+  found = exports.collect()
+  plan = make_plan(found)
+  lasting = lasting_paths(exports, plan.folders)
+
+  var missing = List<Text>()
+  for folder in 1..exports.folders.size {
+    path = exports.merged_path(plan.folders, folder)
+    is_saved = plan.entries.any(entry => {
+      entry.item is :folder(details) and details.description.lines().has("{folder}")
+    })
+
+    expect is_saved == lasting.any(each => each.starts_with(path))
+    if not is_saved { missing.push_unique(shown_path(path)) }
+  }
+
+  expect lines_under(left_out, describe(found, plan)) == missing
 }
 
 table Keyword | text: Str {
