@@ -248,7 +248,7 @@ fn details_of(tag: Tag) -> Details {
 }
 
 fn extra_keywords_of(anchor: Tag) -> List<Text> {
-  anchor.repeats.filter(((name, _)) => name == keyword_attribute).map(((_, value)) => copy value)
+  anchor.attributes.filter((key, _) => key.strip_prefix(keyword_attribute)?.get(0) == ' ').values()
 }
 
 fn is_other_attribute(name: Str) -> Bool {

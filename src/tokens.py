@@ -153,18 +153,15 @@ class Collector(HTMLParser):
         if "<" in tag or strands_an_address(tag, attrs):
             raise self.broken_tag()
 
-        attributes, repeats = {}, []
+        attributes = {}
         for name, value in attrs:
             if NEEDS_QUOTES.search(name):
                 raise self.broken_tag()
             if value and ("<" in value or '"' in value or "'" in value):
                 self.check_value(name, value)
-            decoded = decode_attribute(value or "")
-            if name in attributes:
-                repeats.append((name, decoded))
-            else:
-                attributes[name] = decoded
-        self.tokens.append(Token.start(Tag(tag, attributes, repeats)))
+            key = f"{name} {len(attributes)}" if name in attributes else name
+            attributes[key] = decode_attribute(value or "")
+        self.tokens.append(Token.start(Tag(tag, attributes)))
         self.is_in_empty_anchor = tag == "a" and not attributes.get("href")
 
     def handle_endtag(self, tag):

@@ -2,13 +2,9 @@
 // port.
 import glue
 
-// The names of tags and attributes are in lower case, and character references are decoded.
-pub data Tag {
-  name: Text,
-  attributes: Map<Text, Text>,
-  // The later values of attributes that are given more than once.
-  repeats: List<(Text, Text)> = [],
-}
+// The names of tags and attributes are in lower case, and character references are decoded. If
+// an attribute is given again, that value's key has a space and its position, as in "id 2".
+pub data Tag { name: Text, attributes: Map<Text, Text> }
 
 pub type Token = doctype(Text) | start(Tag) | end(Text) | text(Text)
 

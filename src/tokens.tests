@@ -1,16 +1,12 @@
-fn start(
-  name: Str,
-  attributes: List<(Text, Text)> = [],
-  repeats: List<(Text, Text)> = [],
-) -> Token {
-  :start(Tag { name, attributes: Map.of_pairs(attributes), repeats })
+fn start(name: Str, attributes: List<(Text, Text)> = []) -> Token {
+  :start(Tag { name, attributes: Map.of_pairs(attributes) })
 }
 
 test "tags, attributes and text are split apart" {
   expect Tokenizer.tokenize(`<!DOCTYPE x><!-- <b> --><A HREF='u' ID=v Id=w FOLDED>Q &amp; A</A>`)
     == [
       :doctype("DOCTYPE x"),
-      start("a", [("href", "u"), ("id", "v"), ("folded", "")], repeats: [("id", "w")]),
+      start("a", [("href", "u"), ("id", "v"), ("id 2", "w"), ("folded", "")]),
       :text("Q & A"),
       :end("a"),
     ]
