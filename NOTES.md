@@ -2,6 +2,7 @@
 
 ## Open questions about the spec
 - **Is a SHORTCUTURL a keyword if it isn't on a link?** One on a folder, or on an anchor with no address, leads nowhere and has no ADDRESS for its line. So it isn't counted as a keyword, and the report doesn't mention dropping it.
+- **Does the larger fraction beat a shared name?** A pair of alike folders with the same name still goes first, so that a folder that was only moved is matched with itself. The fraction decides among those, and among the rest.
 - **What if standard error is an export, as with `>> export 2>&1`?** A message would change that export, so none is printed, unless the command line is wrong. The exit code and the report are as they would have been.
 
 ## Rules that must always hold
@@ -15,7 +16,7 @@
 8. Merging a result again with its own exports, in any order, changes no link's description.
 
 ## Other rules
-- A file has to have the bookmark doctype or a DL list. Missing and extra list tags are tolerated, so a file that's cut off between two tags is read as far as it goes, with a warning. A `</DL>` with no list open closes nothing. An export with no outer list, such as Safari's, gets no warning if it's cut between two of its top folders.
+- A file has to have the bookmark doctype or a DL list, so an empty one is refused. Missing and extra list tags are tolerated, so a file that's cut off between two tags is read as far as it goes, with a warning. A `</DL>` with no list open closes nothing. An export with no outer list, such as Safari's, gets no warning if it's cut between two of its top folders.
 - A tag that's cut off or has a stray quote could hide a link, so the run stops, names its line and saves nothing. That includes a value with no quotes around it that has a `<` or a quote, and a quoted value that has one of the format's own tags (A, H3, DL, DT or DD). A `javascript:` or `data:` address on one line may have those, except for a row (`<DT><A` or `<DT><H3`) with no `<DL>` before it in the address.
 - A garbled tag stops the run too: an HREF on anything but A, LINK or BASE, an HREF with no value or with two, and an A that has other attributes than NAME and ID but no HREF or FEEDURL. So does an unescaped `>` in text, after `href=` or in an anchor with no HREF.
 - A comment with one of those tags in it stops the run in the same way, even if a link was commented out on purpose, since a `<!--` in a title looks the same.
@@ -32,7 +33,7 @@
 - Folder names are compared without regard to case, and two folders of one name in one place become one, even within an export.
 - PERSONAL_TOOLBAR_FOLDER and UNFILED_BOOKMARKS_FOLDER only mark a folder if their value is `true`, and one with both is a toolbar. A folder for unfiled links is a catch-all, whatever its name.
 - Subfolders of one name under a renamed parent become one, unless one of them is paired elsewhere. If that would put two folders of one export together, the name wins and the pair is withdrawn.
-- Folders of the same name are paired first, and then those with the largest fraction of their links in common. Catch-all folders are never paired by contents. src/roles.stet lists their names, and src/titles.stet the placeholder titles. Both lists are in English.
+- Folders of the same name are paired first, and then those with the largest fraction of their links in common. The report lists every pair with its counts. Catch-all folders are never paired by contents. src/roles.stet lists their names, and src/titles.stet the placeholder titles. Both lists are in English.
 - A folder that the merge empties is left out and named in the report. One that was empty in every export that has it stays.
 - The report's dates are in UTC. It's printed after the output is saved, and if printing fails, the output stays and the exit code is 1.
 - Standard output is refused as the output or an export under any name, even if it's a pipe or a device. So `--out /dev/stdout` is refused.
