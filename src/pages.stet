@@ -110,5 +110,5 @@ pub proof fn keys_tell_pages_apart(first: [u8], second: [u8]) {
   key_has_the_page(first)
   key_has_the_page(second)
   key_has_the_code(first)
-  key_has_the_code(second)
+  key_has_the_code(second)  // The argument is the same for both addresses.
 }

@@ -13,10 +13,8 @@ proof fn key_has_the_page(address: [u8]) {
 proof fn key_has_the_code(address: [u8]) {
   claim code_of(key_of(address)) == code_of(address)
 
-  key_has_the_page(address)
   if code_of(address) is some(code) {
     prove key_of(address) == "javascript".bytes + [':'] + code.url_coded()
-    cut_join("javascript", ':', code.url_coded())
     url.decode_inverts_encode(code, false)
     url.percent_decoded_matches_spec(code.url_coded())
   }
