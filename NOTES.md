@@ -1,9 +1,9 @@
 # Notes
 
 ## Open questions about the spec
-- **Is a SHORTCUTURL a keyword if it isn't on a link?** One on a folder, or on an anchor with no address, leads nowhere and has no ADDRESS for its line. So it isn't counted as a keyword, and the report doesn't mention dropping it.
-- **Does the larger fraction beat a shared name?** A pair of alike folders with the same name still goes first, so that a folder that was only moved is matched with itself. The fraction decides among those, and among the rest.
-- **What if standard error is an export, as with `>> export 2>&1`?** A message would change that export, so none is printed, unless the command line is wrong. The exit code and the report are as they would have been.
+- **With `--keep-first`, do two folders of one name in one place both stay?** The ticket keeps each of the first export's folders, but leaves the matching of folders as it was. So they still become one, as do two toolbars, with their items in the order that they were read.
+- **Does a title that's some other address "repeat the address"?** It has always been ranked as one that does, since a redirect leaves such titles. So with `--keep-first` it can be replaced too, except on the toolbar.
+- **Does `http://x.org:443/` look like `https://x.org/`?** No: a port is only ignored if it's the default for that address's own scheme.
 
 ## Rules that must always hold
 1. I lose no link, and get none twice: every distinct address appears exactly once in the result.
@@ -14,6 +14,9 @@
 6. My exports are never changed.
 7. A merge that exits with 0 has told me of every export that may be cut off, and every keyword that it dropped.
 8. Merging a result again with its own exports, in any order, changes no link's description.
+9. With `--keep-first`, no other export can change which folder one of the first export's links is in, or their order.
+10. With it, every address that the first export lacks is saved once, and is listed once under "Links added" with the folder that it's really in.
+11. Without it, none of that option's rules touches the result or the report.
 
 ## Other rules
 - A file has to have the bookmark doctype or a DL list, so an empty one is refused. Missing and extra list tags are tolerated, so a file that's cut off between two tags is read as far as it goes, with a warning. A `</DL>` with no list open closes nothing. An export with no outer list, such as Safari's, gets no warning if it's cut between two of its top folders.
@@ -27,13 +30,20 @@
 - A date that's missing, zero, negative or not a number counts as unknown. One that would be after the year 5138 is taken to be in milliseconds or microseconds.
 - The descriptions and tags of all copies are pooled. A description, whether a link's or a folder's, is left out if one other copy's, earlier or later, has all of it as whole lines in a row. Of equal ones, the first stays. Any other attribute, such as an icon or a keyword, keeps its first value that isn't empty. A folder keeps its earliest date too.
 - `http` and `https`, `www.`, a trailing slash, a fragment and the order of parameters all make a different address.
-- A line under "Keywords dropped" has the address as it's saved. A tag with several SHORTCUTURLs has several keywords.
+- A line under "Keywords dropped" has the address as it's saved. A tag with several SHORTCUTURLs has several keywords. One on a folder, or on an anchor with no address, isn't a keyword, and the report doesn't mention dropping it.
 - A web address that a browser would have to repair has to match exactly: one with no host, or with a backslash, a tab or a line break before its query.
 - A tracking parameter's name has to match in case. One whose value has a semicolon isn't ignored, since another parameter may follow that.
 - Folder names are compared without regard to case, and two folders of one name in one place become one, even within an export.
 - PERSONAL_TOOLBAR_FOLDER and UNFILED_BOOKMARKS_FOLDER only mark a folder if their value is `true`, and one with both is a toolbar. A folder for unfiled links is a catch-all, whatever its name.
 - Subfolders of one name under a renamed parent become one, unless one of them is paired elsewhere. If that would put two folders of one export together, the name wins and the pair is withdrawn.
-- Folders of the same name are paired first, and then those with the largest fraction of their links in common. The report lists every pair with its counts. Catch-all folders are never paired by contents. src/roles.stet lists their names, and src/titles.stet the placeholder titles. Both lists are in English.
-- A folder that the merge empties is left out and named in the report. One that was empty in every export that has it stays.
+- Alike folders of the same name are paired first, even if another pair has a larger fraction of its links in common. The fraction decides among those, and among the rest. The report lists every pair with its counts. Catch-all folders are never paired by contents. src/roles.stet lists their names, and src/titles.stet the placeholder titles. Both lists are in English.
+- A folder that the merge empties is left out and named in the report. One that was empty in every export that has it stays, and with `--keep-first` so does each of the first export's.
 - The report's dates are in UTC. It's printed after the output is saved, and if printing fails, the output stays and the exit code is 1.
 - Standard output is refused as the output or an export under any name, even if it's a pipe or a device. So `--out /dev/stdout` is refused.
+- If standard error is an export, as with `>> export 2>&1`, no message is printed, unless the command line is wrong. The exit code and the report are as they would have been.
+
+With `--keep-first`:
+- The first export's own marks say which of its folders is the toolbar, or is for unfiled links, when its links' places and titles are chosen. A mark from another export is still saved on the merged folder, and then no added link follows the rest into it.
+- Of two copies that are placed equally well, even on the toolbar, the first stays.
+- An added link that follows the rest is ordered by its copy in the folder that it left, and Duplicates marks that copy `kept`.
+- Addresses are compared for looking alike after their spelling has been evened out, so `WWW.` counts as `www.`, and `/a/.` ends with a slash. One that a browser would have to repair looks like no other.
