@@ -10,6 +10,8 @@ pub data Origin {
   order: Size,   // How many items came before, in all the exports.
 }
 
+pub fn Origin.is_first_export(self) -> Bool { @file == 0 }
+
 pub data FoundFolder { origin: Origin, details: Details }
 pub data FoundLink { origin: Origin, link: Link }
 
@@ -23,6 +25,14 @@ pub type Collection {
 pub fn Collection.new() -> Collection {
   origin = Origin { file: 0, parent: top_level, order: 0 }
   Collection { folders: [FoundFolder { origin, details: Details { title: "" } }] }
+}
+
+// The first export's folders and links. Each folder has the same index as here.
+pub fn Collection.first_export(self) -> Collection {
+  Collection {
+    folders: @folders.filter(each => each.origin.is_first_export()),
+    links: @links.filter(each => each.origin.is_first_export()),
+  }
 }
 
 pub spec fn Collection.has_link(self, link: Link) -> Bool {

@@ -14,6 +14,10 @@ pub data Folder {
   details: Details,
 }
 
+pub fn Folder.is_in_first_export(self, found: Collection) -> Bool {
+  found.folders[@sources[0]].origin.is_first_export()
+}
+
 pub type Folders {
   pub readonly all: List<Folder>,  // The top level is first, and a folder comes after its parent.
   pub readonly id_by_source: List<Size>,

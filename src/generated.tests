@@ -150,3 +150,15 @@ pub fn Exports.best_placed(self, merged: Folders, copies: [SourceLink]) -> Size 
 
   best else panic("a page has a copy")
 }
+
+// The steps that write the first export.
+pub fn first_steps(steps: [Step]) -> [Step] { steps[..steps.find(:next_export) else steps.size] }
+
+// Which of a page's copies stays with --keep-first, given the first export alone.
+pub fn Exports.staying(self, merged: Folders, page: Page) -> Size? {
+  copies = @copies_of(page)
+  if copies.is_empty() { return none }
+
+  copies.find_where(each => @folders[each.folder].path.last() == :toolbar)
+    else @best_placed(merged, copies)
+}

@@ -15,8 +15,9 @@ import ./writer
 // folder keeps the name and place that it has in the first export, so name the newest first.
 data Options {
   exports: Exports,
-  out: cli.File,  // save the merged bookmarks here
-  replace: Bool,  // overwrite that file if it exists
+  out: cli.File,     // save the merged bookmarks here
+  replace: Bool,     // overwrite that file if it exists
+  keep_first: Bool,  // keep the first export's layout, and only add to it
 }
 
 type Exports = List<cli.File> where it.size > 0
@@ -28,12 +29,13 @@ type Failure { message: Text }
 fn standard_output() -> Path { "/dev/stdout" }
 
 // Nothing is saved but HTML that has been read back and found to be the planned tree, and the plan
-// is for the exports that the command line names.
+// is for the exports and the options that the command line names.
 claim before save(html, options) {
   (any cli.read<Options>(_, _, _, _, _) returned given { identical(given, options) })
     and any read_exports(named) returned found {
-      identical(named, options.exports) and any make_plan(planned) returned plan {
+      identical(named, options.exports) and any make_plan(planned, keep_first) returned plan {
         identical(planned, found)
+          and keep_first == options.keep_first
           and last reads_back(checked, entries) returned true
           and checked == html
           and identical(entries, plan.entries)
@@ -167,7 +169,7 @@ fn run(options: Options) {
   // A run that succeeds has saved its one plan, and has printed the report on that plan.
   claim make_plan.calls.size <= 1
   claim if succeeds {
-    save returned _ and any make_plan(found) returned plan {
+    save returned _ and any make_plan(found, _) returned plan {
       any report.describe(described_exports, described_plan) returned text {
         identical(described_exports, found)
           and identical(described_plan, plan)
@@ -193,7 +195,7 @@ fn run(options: Options) {
     tell("{system.unquoted_line(name)} may be cut off, so links may be missing", options.exports)
   }
 
-  plan = make_plan(found)
+  plan = make_plan(found, options.keep_first)
   html = writer.write_tree(plan.entries)
   if not reads_back(html, plan.entries) {
     panic("the merged bookmarks don't read back as planned, so they weren't saved")

@@ -42,6 +42,29 @@ test "exports are merged into one file, with a report" with scenarios {
   })
 }
 
+test "with --keep-first, the other exports don't move a link" with scenarios {
+  with_exports(() => {
+    stdout = """
+      Read 5 links from 2 exports, kept 3, and folded away 2 duplicates.
+
+      Folders left out because everything in them moved:
+        /Food/Pies
+
+      Duplicates:
+        http://x.org/a "Pie" (1970-01-01) is now in /Food
+          kept   laptop:/Food: http://x.org/a "Pie" (1970-01-01)
+          folded desktop:/Food/Pies: http://x.org/a?gclid=1 "" (1970-01-01)
+        http://x.org/b "" (no date) is now in /Food
+          kept   laptop:/Food: http://x.org/b "" (no date)
+          folded desktop:/Food: http://x.org/b "" (no date)
+
+      """
+    expect run_command("laptop desktop --out all --keep-first") == CommandResult { stdout }
+    expect read_file("all") == html("Food[ a@100|Pie b ] c")
+    expect run_command("--help").stdout.contains("--keep-first")
+  })
+}
+
 test "nothing is saved if an export can't be read" with scenarios {
   with_exports(() => {
     write_file("json", "\{}")

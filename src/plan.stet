@@ -5,6 +5,7 @@ import ./collection { Collection, FoundLink }
 import ./folders { Folders, merge_folders }
 import ./folding
 import ./homes { Rank, rank_folders }
+import ./keeping
 import ./pages
 
 // What became of one address.
@@ -94,7 +95,7 @@ proof fn one_key_is_one_page(entries: [Entry], link: Link) {
   }
 }
 
-pub fn make_plan(found: Collection) -> Plan {
+pub fn make_plan(found: Collection, keep_first: Bool = false) -> Plan {
   // Every distinct address appears exactly once.
   claim every each in found.links {
     result.entries.count(
@@ -115,8 +116,10 @@ pub fn make_plan(found: Collection) -> Plan {
   claim every choice in result.choices { is_from_its_copies(choice, result.folders) }
 
   folders = merge_folders(found)
-  choices = choose_all(found.links, folders, rank_folders(found, folders))
-  is_needed = needed_folders(found, folders, choices)
+  var choices = choose_all(found.links, folders, rank_folders(found, folders))
+  if keep_first { keeping.keep_in_place(edit choices, found, folders) }
+
+  is_needed = needed_folders(found, folders, choices, keep_first)
   Plan { entries: lay_out(found, folders, is_needed, choices), folders, choices, is_needed }
 }
 
@@ -154,13 +157,19 @@ fn choose(copies: [FoundLink], folders: Folders, ranks: [Rank]) -> Choice {
 }
 
 // A folder that the merge has emptied is left out, but one that was always empty stays.
-fn needed_folders(found: Collection, folders: Folders, choices: [Choice]) -> List<Bool> {
+fn needed_folders(
+  found: Collection,
+  folders: Folders,
+  choices: [Choice],
+  keep_first: Bool,
+) -> List<Bool> {
   var is_needed = List.filled(folders.all.size, true)
   for each in found.folders { is_needed[folders.id_by_source[each.origin.parent]] = false }
   for each in found.links { is_needed[folders.id_by_source[each.origin.parent]] = false }
 
   for choice in choices { is_needed[choice.folder] = true }
   for id, folder in reverse folders.all {
+    if keep_first and folder.is_in_first_export(found) { is_needed[id] = true }
     if is_needed[id] { is_needed[folder.parent] = true }
   }
 

@@ -1,0 +1,35 @@
+// With --keep-first, the first export's links stay as it has them.
+import ./collection { Collection }
+import ./folders { Folders, merge_folders }
+import ./homes { Rank, rank_folders }
+import ./plan { Choice }
+import ./roles { role_of }
+
+// One of the first export's folders, as a place for a link to stay. The lowest is the best.
+data Place { is_off_toolbar: Bool, rank: Rank }
+
+Place is Ordered
+
+pub fn keep_in_place(edit choices: [Choice], found: Collection, folders: Folders) {
+  places = places_in(found.first_export())
+  for edit choice in choices { keep_link(edit choice, places, folders) }
+}
+
+// This merges and ranks the first export by itself, since the others would add to its folders'
+// sizes, and could mark one as the toolbar or as the one for unfiled links.
+fn places_in(first: Collection) -> List<Place> {
+  folders = merge_folders(first)
+  ranks = rank_folders(first, folders)
+  folders.id_by_source.map(id => Place {
+    is_off_toolbar: role_of(folders.all[id].details) is not :toolbar,
+    rank: ranks[id],
+  })
+}
+
+fn keep_link(edit choice: Choice, places: [Place], folders: Folders) {
+  // The copies are in the order that they were read, so the first export's come first.
+  own = choice.copies[..choice.copies.count(each => each.origin.is_first_export())]
+  kept = own.find_min_by(each => places[each.origin.parent]) else return
+  choice.folder = folders.id_by_source[own[kept].origin.parent]
+  choice.kept = kept
+}

@@ -1,0 +1,103 @@
+import ./bookmarks { Entry, Tree }
+import ./generated { Page, Step, exports_of, first_steps, page_of }
+import ./plan { make_plan }
+import ./reader { read_tree }
+import ./sketches { collect, sketch }
+import ./writer { write_tree }
+
+fn kept(exports: [Str]) -> Text {
+  sketch(make_plan(collect(exports), keep_first: true).entries)
+}
+
+test "the first export's items come first, in their order, and what's added follows" {
+  expect kept(["a Work[ b Tax[ c ] d ] e", "f Work[ New[ i ] h Tax[ g d c ] a ] Old[ e ]"])
+    == "a Work[ b Tax[ c g ] d New[ i ] h ] e f"
+}
+
+test "a link stays with the best of its copies in the first export, whose folders all stay" {
+  (exports, expected) = each(
+    (["Food[ a ] *Bar[ a ]", "Food[ Pies[ a ] ]"], "Food[ ] Bar[ a ]"),
+    (["*Bar[ a b a ]", "*Bar[ b a ]"], "Bar[ a b ]"),
+    // A folder on the toolbar isn't the toolbar.
+    (["*Bar[ Food[ a ] ] Food[ Pies[ a ] ]", "a"], "Bar[ Food[ ] ] Food[ Pies[ a ] ]"),
+    (["a Misc[ a b ] Food[ b ]", "Food[ a ]"], "a Misc[ ] Food[ b ]"),
+    // The others don't count towards a folder's size.
+    (["Tax[ a b c ] Bills[ a b ]", "Bills[ d e ]"], "Tax[ c ] Bills[ a b d e ]"),
+    // Nor do their marks count.
+    (["Bar[ a ] Food[ Pies[ a ] ]", "*Bar[ ]"], "Bar[ ] Food[ Pies[ a ] ]"),
+    (["Loose[ a ] Food[ a b ]", "~Loose[ ]"], "Loose[ a ] Food[ b ]"),
+    // Folders are matched as they are without the option.
+    (["Work[ a ] b WORK[ c ]", "Work[ d ]"], "Work[ a c d ] b"),
+    (["Cooking[ a b ]", "Home[ Recipes[ c b a ] ]"], "Cooking[ a b c ]"),
+    (["", "a Food[ a ]"], "Food[ a ]"),
+  )
+  expect kept(exports) == expected
+}
+
+test "the copy that stays is the one that the first export alone would choose" (steps: List<Step>) {
+  first = exports_of(first_steps(steps))
+  own_folders = merge_folders(first.collect())
+  for choice in make_plan(exports_of(steps).collect(), keep_first: true).choices {
+    staying = first.staying(own_folders, page_of(choice.link)) else continue
+    expect choice.kept == staying
+  }
+}
+
+// Every folder and link, with its path, in order. A folder goes by the number that it was first
+// written with, and a link by its page.
+fn outline(entries: [Entry]) -> List<Text> {
+  var path = List<Text>(), lines = List<Text>()
+  for entry in entries {
+    path.truncate(entry.depth)
+    path.push(match entry.item {
+      :folder(details) => "{details.title} {details.description.lines()[0]}"
+      :link(link) => "{page_of(link).name}"
+    })
+
+    lines.push("/{path.join("/")}")
+  }
+
+  lines
+}
+
+fn saved_outline(steps: [Step]) -> List<Text> {
+  entries = make_plan(exports_of(steps).collect(), keep_first: true).entries
+  outline(read_tree(write_tree(entries)).entries)
+}
+
+fn lines_in(folder: Str, lines: [Text]) -> List<Text> {
+  lines.filter(line => line.cut_last('/').0 == folder)
+}
+
+test "no other export moves or reorders anything that the first has" (
+  first: List<Step>,
+  others: List<Step>,
+) {
+  alone = saved_outline(first_steps(first))
+  together = saved_outline(first_steps(first) + [Step.next_export] + others)
+  for folder in alone + [""] {
+    expect lines_in(folder, together).starts_with(lines_in(folder, alone))
+  }
+}
+
+test "with no duplicates in it, the first export is saved as it is" (steps: List<Step>) {
+  entries = make_plan(exports_of(steps).collect()).entries
+  var again = Collection()
+  again.add("first", Tree { entries })
+  expect make_plan(again, keep_first: true).entries == entries
+}
+
+test "each of the first export's folders is saved, and each page once" (steps: List<Step>) {
+  exports = exports_of(steps)
+  entries = make_plan(exports.collect(), keep_first: true).entries
+  for number in 1..exports_of(first_steps(steps)).folders.size {
+    expect entries.any(entry => {
+      entry.item is :folder(details) and details.description.lines().has("{number}")
+    })
+  }
+
+  for page in Page.all {
+    expect entries.count(entry => entry.item is :link(link) and page_of(link) == page)
+      == min(exports.copies_of(page).size, 1)
+  }
+}
