@@ -4,6 +4,7 @@ import ./folders { Folders, merge_folders }
 import ./homes { Rank, rank_folders }
 import ./plan { Choice }
 import ./roles { role_of }
+import ./titles
 
 // One of the first export's folders, as a place for a link to stay. The lowest is the best.
 data Place { is_off_toolbar: Bool, rank: Rank }
@@ -30,6 +31,12 @@ fn keep_link(edit choice: Choice, places: [Place], folders: Folders) {
   // The copies are in the order that they were read, so the first export's come first.
   own = choice.copies[..choice.copies.count(each => each.origin.is_first_export())]
   kept = own.find_min_by(each => places[each.origin.parent]) else return
-  choice.folder = folders.id_by_source[own[kept].origin.parent]
+  staying = own[kept]
+  choice.folder = folders.id_by_source[staying.origin.parent]
   choice.kept = kept
+
+  // Titles on the toolbar are shortened on purpose, even to nothing.
+  if not places[staying.origin.parent].is_off_toolbar or titles.has_real_title(staying.link) {
+    choice.link.details.title = staying.link.details.title
+  }
 }

@@ -1,8 +1,8 @@
 import ./bookmarks { Entry, Tree }
-import ./generated { Page, Step, exports_of, first_steps, page_of }
+import ./generated { Page, Step, exports_of, first_steps, folded, page_of, seconds_of }
 import ./plan { make_plan }
 import ./reader { read_tree }
-import ./sketches { collect, sketch }
+import ./sketches { collect, sketch, tree }
 import ./writer { write_tree }
 
 fn kept(exports: [Str]) -> Text {
@@ -34,12 +34,42 @@ test "a link stays with the best of its copies in the first export, whose folder
   expect kept(exports) == expected
 }
 
-test "the copy that stays is the one that the first export alone would choose" (steps: List<Step>) {
-  first = exports_of(first_steps(steps))
+test "a link has its own copy's title, unless that says nothing and isn't on the toolbar" {
+  (first, expected) = each(
+    ("a|Pie", "a|Pie"),
+    ("a|Longer_one F[ a|Pie ]", "F[ a|Pie ]"),
+    ("a", "a|Apple_pie"),
+    ("a|Untitled", "a|Apple_pie"),
+    ("a|x.org/a", "a|Apple_pie"),
+    ("a|http://y.org/", "a|Apple_pie"),
+    ("*Bar[ F[ a ] ]", "*Bar[ F[ a|Apple_pie ] ]"),
+    ("*Bar[ a ]", "*Bar[ a ]"),
+    ("*Bar[ a|Home ] a|Pie", "*Bar[ a|Home ]"),
+    ("*Bar[ a|x.org ]", "*Bar[ a|x.org ]"),
+  )
+  expect make_plan(collect([first, "a|Apple_pie"]), keep_first: true).entries == tree(expected)
+}
+
+test "the copy that stays is the first export's own choice, and only gives its title" (
+  steps: List<Step>,
+) {
+  (first, exports) = (exports_of(first_steps(steps)), exports_of(steps))
   own_folders = merge_folders(first.collect())
-  for choice in make_plan(exports_of(steps).collect(), keep_first: true).choices {
-    staying = first.staying(own_folders, page_of(choice.link)) else continue
-    expect choice.kept == staying
+  for choice in make_plan(exports.collect(), keep_first: true).choices {
+    page = page_of(choice.link)
+    var expected = folded(exports.copies_of(page))
+    if first.staying(own_folders, page) is some(at) {
+      expect choice.kept == at
+      own = first.copies_of(page)[at]
+      is_on_toolbar = first.folders[own.folder].path.last() == :toolbar
+      if is_on_toolbar or own.seen.title is not :blank | :placeholder | :address {
+        expected.title = own.seen.title
+      }
+    }
+
+    expect choice.link.details.title == expected.title.text
+    expect choice.link.address.written == expected.address()
+    expect choice.link.details.added == expected.day.map(day => seconds_of(day))
   }
 }
 

@@ -36,6 +36,9 @@ pub fn most_useful(copies: [Link]) -> Text {
   best.details.title
 }
 
+// Whether its title is more than a blank, a placeholder or an address.
+pub fn has_real_title(link: Link) -> Bool { kind_of(link) is :descriptive }
+
 fn rank(link: Link) -> (Int, Int) {
   kind = kind_of(link)
   (Int(kind), if kind is :descriptive { -link.details.title.char_count() } else { 0 })
