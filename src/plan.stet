@@ -16,7 +16,11 @@ pub data Choice {
   kept: Size,  // The copy whose place it takes. The others are folded away.
 }
 
+// Whether the first export lacks it.
+pub fn Choice.is_added(self) -> Bool { not @copies.any(each => each.origin.is_first_export()) }
+
 pub data Plan {
+  keep_first: Bool,
   folders: Folders,
   choices: List<Choice>,
   is_needed: List<Bool>,  // Whether each merged folder is in the result.
@@ -120,7 +124,8 @@ pub fn make_plan(found: Collection, keep_first: Bool = false) -> Plan {
   if keep_first { keeping.keep_in_place(edit choices, found, folders) }
 
   is_needed = needed_folders(found, folders, choices, keep_first)
-  Plan { entries: lay_out(found, folders, is_needed, choices), folders, choices, is_needed }
+  entries = lay_out(found, folders, is_needed, choices)
+  Plan { keep_first, folders, choices, is_needed, entries }
 }
 
 fn choose_all(links: [FoundLink], folders: Folders, ranks: [Rank]) -> List<Choice> {

@@ -11,6 +11,7 @@ pub fn describe(found: Collection, plan: Plan) -> Text {
     + section("Exports that may be cut off", found.cut_off_names)
     + section("Folders paired by their contents", paired_folders(found, plan))
     + section("Folders left out because everything in them moved", emptied_folders(plan))
+    + section("Links added", added_links(plan))
     + section("Keywords dropped", plan.choices.flat_map(choice => dropped_keywords(choice)))
     + section("Duplicates", plan.choices.flat_map(choice => duplicates(found, plan, choice)))
 
@@ -49,6 +50,17 @@ fn emptied_folders(plan: Plan) -> List<Text> {
   paths
 }
 
+fn added_links(plan: Plan) -> List<Text> {
+  if not plan.keep_first { return [] }
+
+  var lines = List<Text>()
+  for choice in plan.choices {
+    if choice.is_added() { lines.push(outcome(plan, choice)) }
+  }
+
+  lines
+}
+
 fn dropped_keywords(choice: Choice) -> List<Text> {
   keywords = folding.all_keywords(choice.copies.map(each => each.link))
   kept = keywords.first() else return []
@@ -58,9 +70,7 @@ fn dropped_keywords(choice: Choice) -> List<Text> {
 fn duplicates(found: Collection, plan: Plan, choice: Choice) -> List<Text> {
   if choice.copies.size == 1 { return [] }
 
-  var lines: List<Text> = [
-    "{link_text(choice.link)} is now in {merged_folder(plan, choice.folder)}",
-  ]
+  var lines: List<Text> = [outcome(plan, choice)]
   for at, each in choice.copies {
     fate = if at == choice.kept { "kept  " } else { "folded" }
     place = source_folder(found, each.origin.file, each.origin.parent)
@@ -68,6 +78,10 @@ fn duplicates(found: Collection, plan: Plan, choice: Choice) -> List<Text> {
   }
 
   lines
+}
+
+fn outcome(plan: Plan, choice: Choice) -> Text {
+  "{link_text(choice.link)} is now in {merged_folder(plan, choice.folder)}"
 }
 
 fn link_text(link: Link) -> Text {

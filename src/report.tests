@@ -1,15 +1,16 @@
 import graph { UnionFind }
-import ./bookmarks
+import ./bookmarks { Entry }
 import ./drawers { Drawers, collect_drawers, overlap_of, source_of }
 import ./folders { Folders }
-import ./generated { Exports, Name, Page, Sighting, Step, exports_of, folded }
+import ./generated { Exports, Name, Page, Sighting, Step, exports_of, folded, page_of }
 import ./plan { make_plan }
 import ./reader
 import ./sketches { collect }
+import ./writer
 
-fn report_on(exports: [Str]) -> Text {
+fn report_on(exports: [Str], keep_first: Bool = false) -> Text {
   found = collect(exports)
-  describe(found, make_plan(found))
+  describe(found, make_plan(found, keep_first))
 }
 
 test "the report has each pair of folders, each emptied folder and each duplicate" {
@@ -251,4 +252,48 @@ test "every keyword is either saved or reported, once" (exports: List<List<Short
   before_duplicates = describe(found, plan).cut_text("\nDuplicates:\n").0
   expect before_duplicates.cut('\n').1
     == if expected == "" { "" } else { "\nKeywords dropped:\n{expected}" }
+}
+
+test "the links added are listed in the order that they were read, and only on request" {
+  exports = ["Food[ a ]", "c?gclid=1@86400 Food[ b|Pie a ]", "Work[ c|Rota ]"]
+  expect lines_under("Links added", report_on(exports, keep_first: true)) == [
+    `http://x.org/c "Rota" (1970-01-02) is now in /Work`,
+    `http://x.org/b "Pie" (no date) is now in /Food`,
+  ]
+
+  expect not report_on(exports).contains("Links added")
+  expect not report_on(["a b", "b"], keep_first: true).contains("Links added")
+}
+
+// The folder of each link in a tree.
+fn folders_by_page(entries: [Entry]) -> Map<Page, Text> {
+  var names = List<Text>(), folders = Map<Page, Text>()
+  for entry in entries {
+    names.truncate(entry.depth)
+    match entry.item {
+      :folder(details) => names.push(details.title)
+      :link(link) => folders[page_of(link)] = "/{names.join("/")}"
+    }
+  }
+
+  folders
+}
+
+test "each page that the first export lacks is listed once, with the folder that it's saved in" (
+  first: List<Step>,
+  others: List<Step>,
+) {
+  exports = exports_of(first + [Step.next_export] + others)
+  found = exports.collect()
+  plan = make_plan(found, keep_first: true)
+  saved_in = folders_by_page(reader.read_tree(writer.write_tree(plan.entries)).entries)
+
+  var expected = List<Text>()
+  for page, copies in exports.links.group_by(link => link.seen.page) {
+    if copies.all(each => each.export > 0) {
+      expected.push("{shown_link(folded(copies))} is now in {saved_in[page]}")
+    }
+  }
+
+  expect lines_under("Links added", describe(found, plan)) == expected
 }
