@@ -7,6 +7,7 @@ import ./folding
 import ./homes { Rank, rank_folders }
 import ./keeping
 import ./pages
+import ./strays { Move }
 
 // What became of one address.
 pub data Choice {
@@ -23,6 +24,7 @@ pub data Plan {
   keep_first: Bool,
   folders: Folders,
   choices: List<Choice>,
+  moves: List<Move>,
   is_needed: List<Bool>,  // Whether each merged folder is in the result.
   entries: List<Entry>,
 }
@@ -121,11 +123,16 @@ pub fn make_plan(found: Collection, keep_first: Bool = false) -> Plan {
 
   folders = merge_folders(found)
   var choices = choose_all(found.links, folders, rank_folders(found, folders))
-  if keep_first { keeping.keep_in_place(edit choices, found, folders) }
+  var moves = List<Move>()
+  if keep_first {
+    keeping.keep_in_place(edit choices, found, folders)
+    moves = strays.find_moves(found, folders, choices)
+    strays.follow(edit choices, moves)
+  }
 
   is_needed = needed_folders(found, folders, choices, keep_first)
   entries = lay_out(found, folders, is_needed, choices)
-  Plan { keep_first, folders, choices, is_needed, entries }
+  Plan { keep_first, folders, choices, moves, is_needed, entries }
 }
 
 fn choose_all(links: [FoundLink], folders: Folders, ranks: [Rank]) -> List<Choice> {

@@ -10,6 +10,7 @@ pub fn describe(found: Collection, plan: Plan) -> Text {
   lines = [summary(found, plan)]
     + section("Exports that may be cut off", found.cut_off_names)
     + section("Folders paired by their contents", paired_folders(found, plan))
+    + section("Folders whose links followed the rest", followed_folders(plan))
     + section("Folders left out because everything in them moved", emptied_folders(plan))
     + section("Links added", added_links(plan))
     + section("Keywords dropped", plan.choices.flat_map(choice => dropped_keywords(choice)))
@@ -38,6 +39,13 @@ fn paired_folders(found: Collection, plan: Plan) -> List<Text> {
     first = source_folder(found, found.folders[pair.first].origin.file, pair.first)
     second = source_folder(found, found.folders[pair.second].origin.file, pair.second)
     "{first} and {second} share {pair.shared} of {pair.total} links"
+  })
+}
+
+fn followed_folders(plan: Plan) -> List<Text> {
+  plan.moves.map(move => {
+    (from, to) = (merged_folder(plan, move.from), merged_folder(plan, move.to))
+    "{from} to {to}, which had {move.shared} of its {move.total} links"
   })
 }
 

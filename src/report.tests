@@ -297,3 +297,34 @@ test "each page that the first export lacks is listed once, with the folder that
 
   expect lines_under("Links added", describe(found, plan)) == expected
 }
+
+test "each folder that a link followed the rest from is listed, just after the pairs" {
+  text = report_on(
+    [
+      "Cooking[ 1 2 3 4 5 6 7 8 ] Work[ p q ]",
+      "Soups[ 7 8 ] Recipes[ 1 2 3 ] Home[ Food[ 4 5 b ] ] Job[ p q ]",
+      "Recipes[ a ]",
+    ],
+    keep_first: true,
+  )
+  expect text.cut_text("\n\nDuplicates:\n").0 == """
+    Read 21 links from 3 exports, kept 12, and folded away 9 duplicates.
+
+    Folders paired by their contents:
+      1.html:/Work and 2.html:/Job share 2 of 2 links
+
+    Folders whose links followed the rest:
+      /Recipes to /Cooking, which had 3 of its 4 links
+      /Home/Food to /Cooking, which had 2 of its 3 links
+
+    Folders left out because everything in them moved:
+      /Soups
+      /Recipes
+      /Home
+      /Home/Food
+
+    Links added:
+      http://x.org/b "" (no date) is now in /Cooking
+      http://x.org/a "" (no date) is now in /Cooking
+    """
+}

@@ -1,0 +1,113 @@
+import ./plan { make_plan }
+import ./sketches { collect, sketch }
+
+fn kept(exports: [Str]) -> Text {
+  sketch(make_plan(collect(exports), keep_first: true).entries)
+}
+
+// Too large to be paired with any of the old folders below.
+const grown = "1 2 3 4 5 6 7 8"
+
+test "added links follow if at least two, and more than half, of their folder's stay in one" {
+  (old, expected) = each(
+    ("Old[ a 1 2 ]", "New[ {grown} a ]"),
+    ("Old[ a 1 2 3 b ]", "New[ {grown} a b ]"),
+    ("Old[ a 1 ]", "New[ {grown} ] Old[ a ]"),
+    ("Old[ a 1 2 b ]", "New[ {grown} ] Old[ a b ]"),
+    // Each address counts once, even if its home is elsewhere.
+    ("Old[ a 1 1 1 ]", "New[ {grown} ] Old[ a ]"),
+    ("Old[ a a a 1 2 ]", "New[ {grown} a ]"),
+    ("Old[ a 1 2 b Sub[ b ] ]", "New[ {grown} ] Old[ a Sub[ b ] ]"),
+    // Subfolders don't move, and each is judged by itself.
+    ("Old[ a 1 2 Sub[ b c ] ]", "New[ {grown} a ] Old[ Sub[ b c ] ]"),
+    ("Old[ a Sub[ 1 2 b ] ]", "New[ {grown} b ] Old[ a ]"),
+    ("Misc[ Old[ a 1 2 ] ]", "New[ {grown} a ]"),
+    // What follows is ordered with the rest of what's added.
+    ("Old[ a 1 2 ] New[ b ] Older[ 3 4 c ]", "New[ {grown} a b c ]"),
+  )
+  expect kept(["New[ {grown} ]", old]) == expected
+}
+
+test "an old folder's links are counted across the exports, and by where they stay" {
+  expect kept(["New[ {grown} ]", "Old[ 1 a ]", "Old[ 2 ]"]) == "New[ {grown} a ]"
+  expect kept(["New[ {grown} ]", "Old[ 1 2 a ]", "Old[ b ]"]) == "New[ {grown} ] Old[ a b ]"
+  expect kept(["New[ {grown} ] *Bar[ 1 ]", "Old[ 1 2 a ]"])
+    == "New[ 2 3 4 5 6 7 8 ] Bar[ 1 ] Old[ a ]"
+}
+
+test "nothing leaves a folder that the first export has" {
+  expect kept(["New[ {grown} ] Old[ ]", "Old[ 1 2 a ]"]) == "New[ {grown} ] Old[ a ]"
+}
+
+test "neither folder may be the toolbar, a catch-all or the top level" {
+  (open, close) = each(("*Bar[ ", " ]"), ("~Loose[ ", " ]"), ("Misc[ ", " ]"), ("", ""))
+  shown = open.trim_prefix("*").trim_prefix("~")
+  expect kept(["New[ {grown} ]", "{open}1 2 a{close}"]) == "New[ {grown} ] {shown}a{close}"
+  expect kept(["{open}{grown}{close}", "Old[ 1 2 a ]"]) == "{shown}{grown}{close} Old[ a ]"
+}
+
+test "nothing follows into a folder that another export marks as the toolbar" {
+  expect kept(["Bar[ {grown} ]", "*Bar[ ] Old[ 1 2 a ]"]) == "Bar[ {grown} ] Old[ a ]"
+}
+
+table Label | opening: Str | is_subject: Bool {
+  v         | "V["         | true
+  w         | "W["         | true
+  x         | "X["         | true
+  y         | "Y["         | true
+  z         | "Z["         | true
+  misc      | "Misc["      | false
+  toolbar   | "*Bar["      | false
+}
+
+type Start = Int where 0 <= it <= 6
+type Length = Int where 2 <= it <= 4
+type Stray = a | b | c | d | e | f
+
+// A folder with a run of numbered links, which is three times as long in the first export.
+data Run { label: Label, start: Start, length: Length, stray: Stray }
+type Runs = [Run; 2]
+
+fn sketch_runs(runs: Runs, growth: Int) -> Text {
+  runs
+    .map(run => {
+      numbers = List.filled_by(growth * run.length, at => "{run.start + at}").join(" ")
+      "{run.label.opening} {numbers} {run.stray.name} ]"
+    })
+    .join(" ")
+}
+
+test "added links go to their usual homes, or follow just as a plain model says" (
+  exports: [Runs; 3],
+) {
+  texts = [sketch_runs(exports[0], 3), sketch_runs(exports[1], 1), sketch_runs(exports[2], 1)]
+  found = collect(texts.map(text => text[..]))
+  (usual, plan) = (make_plan(found), make_plan(found, keep_first: true))
+  alone = make_plan(collect([texts[0]]), keep_first: true)
+  stays_in = Map.of(alone.choices, choice => (copy choice.link.address.key, choice.folder))
+  labels = exports.flat_map(runs => runs.map(run => run.label))
+
+  var expected = List<Move>()
+  for from in alone.folders.all.size..usual.folders.all.size {
+    sources = usual.folders.all[from].sources
+    links = found.links.filter(each => sources.has(each.origin.parent))
+    keys = Set.of(links.map(each => copy each.link.address.key))
+    has_stray = usual.choices.any(
+      choice => choice.folder == from and not stays_in.has(choice.link.address.key)
+    )
+    for to in 1..alone.folders.all.size {
+      shared = keys.count(key => stays_in.get(key) == to)
+      are_subjects =
+        [sources[0], alone.folders.all[to].sources[0]].all(source => labels[source - 1].is_subject)
+      if has_stray and are_subjects and shared >= 2 and shared > keys.size - shared {
+        expected.push(Move { from, to, shared, total: keys.size })
+      }
+    }
+  }
+
+  expect plan.moves == expected
+  for at, choice in usual.choices {
+    home = expected.first_where(move => move.from == choice.folder)?.to else choice.folder
+    expect plan.choices[at].folder == (stays_in.get(choice.link.address.key) else home)
+  }
+}
