@@ -32,6 +32,19 @@ pub fn Address.new(written: Str) -> Address {
     else Address { written, key: written, is_tracked: false }
 }
 
+// Two web addresses look alike if these are equal, though they may be different pages. It's the key
+// without its scheme, one leading "www." and one final slash. Any other address has none.
+pub fn Address.look(self) -> Text? {
+  if web_address(@written) is none { return none }
+
+  location = @key.cut('#').0.cut('?').0
+  after_scheme = location.cut_text("://").1 else panic("a web address's key has a scheme")
+  (authority, path) = after_scheme.cut('/')
+  host_start = (authority.find_last('@') else -1) + 1
+  site = authority[..host_start] + authority[host_start..].trim_prefix("www.")
+  "{site}/{(path else "").trim_suffix("/")}{@key[location.size..]}"
+}
+
 fn bookmarklet(written: Str) -> Address? {
   claim (result is none) == (pages.code_of(written) is none)
   claim if result is some(address) { address.written == written }

@@ -68,6 +68,55 @@ test "addresses that a site could tell apart stay distinct" {
   expect not are_equivalent(first, second)
 }
 
+fn look_alike(first: Str, second: Str) -> Bool {
+  Address(first).look() is some(look) and Address(second).look() == look
+}
+
+test "web addresses look alike despite their scheme, one www. and one final slash" {
+  (first, second) = each(
+    ("http://x.org/a", "https://www.x.org/a/"),
+    ("HTTP://WWW.X.org:80/%61/?gclid=1", "https://x.org:443/a"),
+    ("http://x.org:8080/a/?q=1#top", "https://x.org:8080/a?q=1#top"),
+    ("http://x.org/a/#b?c", "http://x.org/a#b?c"),
+    ("http://ann@www.x.org", "http://ann@x.org/"),
+    ("http://x.org/a/.", "http://x.org/a"),
+    // These are left with "/" and an empty path, which are equivalent.
+    ("http://x.org//", "http://x.org/"),
+  )
+  expect look_alike(first, second)
+}
+
+test "no other difference is overlooked, and no other kind of address looks like any" {
+  (first, second) = each(
+    ("http://www.www.x.org/", "http://www.x.org/"),
+    ("http://www2.x.org/", "http://x.org/"),
+    ("http://a.www.x.org/", "http://a.x.org/"),
+    ("http://www.ann@x.org/", "http://ann@x.org/"),
+    ("http://x.org/a@www.b", "http://x.org/a@b"),
+    ("http://x.org/a//", "http://x.org/a/"),
+    ("http://x.org/a%2F", "http://x.org/a"),
+    ("http://x.org/A", "https://x.org/a"),
+    ("http://x.org/?q=a/", "http://x.org/?q=a"),
+    ("http://x.org/#a/", "http://x.org/#a"),
+    ("http://x.org/#a", "https://x.org/"),
+    ("http://x.org:443/", "https://x.org/"),
+    ("https://x.org:80/", "http://x.org/"),
+    (`http://x.org/a\b`, `https://x.org/a\b`),
+    ("http://https://x.org/", "https://x.org/"),
+    ("ftp://x.org/a/", "ftp://x.org/a"),
+    ("x.org/a", "http://x.org/a"),
+    ("javascript:a/", "javascript:a"),
+  )
+  expect not look_alike(first, second)
+}
+
+test "any path, query and fragment look alike under either scheme, with or without www." (
+  rest: Text,
+) {
+  tail = rest.percent_encode().replace("%2F", "/").replace("%3F", "?").replace("%23", "#")
+  expect look_alike("http://x.org/{tail}", "https://www.x.org/{tail}")
+}
+
 table Parameter | text: Str      | is_listed: Bool {
   source        | "utm_source=a" | true
   click         | "fbclid"       | true

@@ -61,9 +61,20 @@ fn emptied_folders(plan: Plan) -> List<Text> {
 fn added_links(plan: Plan) -> List<Text> {
   if not plan.keep_first { return [] }
 
-  var lines = List<Text>()
+  // The choices are in the order that they were read, so the first export's come first.
+  var lines = List<Text>(), first_by_look = Map<Text, Str>()
   for choice in plan.choices {
-    if choice.is_added() { lines.push(outcome(plan, choice)) }
+    address = choice.link.address
+    if choice.is_added() {
+      var line = outcome(plan, choice)
+      if address.look() is some(look) and first_by_look.get(look) is some(other) {
+        line.add(", and looks like {other}")
+      }
+
+      lines.push(line)
+    } else if address.look() is some(look) {
+      _ = first_by_look.get_or_insert(look, address.written)
+    }
   }
 
   lines

@@ -328,3 +328,30 @@ test "each folder that a link followed the rest from is listed, just after the p
       http://x.org/a "" (no date) is now in /Cooking
     """
 }
+
+fn added_to(first: [Str], others: [Str]) -> List<Text> {
+  var found = Collection()
+  for export in [first, others] {
+    links = export.map(address => "<DT><A HREF='{address}'></A>").join("")
+    found.add("export", reader.read_tree("<DL>{links}</DL>"))
+  }
+
+  lines = lines_under("Links added", describe(found, make_plan(found, keep_first: true)))
+  lines.map(line => line.replace(` "" (no date) is now in /`, ""))
+}
+
+test "an added link names the first of the first export's that it looks like, as that's saved" {
+  expect added_to(
+    ["https://x.org/b", "https://www.x.org/a?gclid=1", "https://x.org/a"],
+    [
+      "http://x.org/a", "http://x.org/a/", "https://WWW.x.org/a", "http://x.org/c",
+      "https://x.org/c",
+    ],
+  )
+    == [
+      "http://x.org/a, and looks like https://WWW.x.org/a",
+      "http://x.org/a/, and looks like https://WWW.x.org/a",
+      "http://x.org/c",
+      "https://x.org/c",
+    ]
+}
