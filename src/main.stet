@@ -13,6 +13,7 @@ import ./writer
 
 // Merges bookmark exports into one file, and prints a report of the duplicates. A renamed or moved
 // folder keeps the name and place that it has in the first export, so name the newest first.
+// For example: bookmark-merger today.html old.html --keep-first --out merged.html
 data Options {
   exports: Exports,
   out: cli.File,     // save the merged bookmarks here

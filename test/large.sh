@@ -16,6 +16,14 @@ for export in range(5):
                 )
             out.write("</DL><p>\n")
 
+# For --keep-first: each folder under an old name, with three of its links and a stale form of one.
+with open("stale.html", "w") as out:
+    for folder in range(1000):
+        links = [f"https://x.example/{folder}/{page}" for page in range(3)]
+        links.append(f"http://www.x.example/{folder}/0/")
+        anchors = "".join(f'<DT><A HREF="{link}">A longer title</A>\n' for link in links)
+        out.write(f"<DT><H3>Old {folder}</H3><DL>{anchors}</DL>\n")
+
 with open("deep.html", "w") as out:
     out.write("<H3>Deeper</H3><DL>" * 1000 + '<A HREF="https://deep.example/">Deep</A>')
 PY
@@ -32,4 +40,27 @@ assert [tuple(map(int, link)) for link in links] == expected
 assert re.findall(r">Folder (\d+) of (\d)<", merged) == [(str(n), "0") for n in range(1000)]
 assert merged.count(">Deeper<") == 1000 and merged.count("deep.example") == 1
 assert open("report").read().count("\n    folded ") == 100_000 - 24_000
+PY
+
+"$PROGRAM" 0.html stale.html 1.html 2.html 3.html 4.html deep.html --keep-first --out kept.html \
+  > report
+
+python3 - <<'PY'
+import re
+
+kept, report = open("kept.html").read(), open("report").read()
+items = re.findall(r">(Folder \d+ of \d|Old \d+)<|x\.example/(\d+/\d+/?)", kept)
+pages = [*range(20), "0/", *range(20, 24)]
+expected = [
+    item for n in range(1000) for item in [f"Folder {n} of 0", *(f"{n}/{page}" for page in pages)]
+]
+assert [folder or link for folder, link in items] == expected
+assert kept.count(">A longer title<") == 1000
+
+moves = re.findall(r"/Old (\d+) to /Folder (\d+) of 0, which had 3 of its 4 links\n", report)
+assert moves == [(str(n), str(n)) for n in range(1000)]
+added = report.split("\nLinks added:\n")[1].split("\n\n")[0].splitlines()
+assert len(added) == 5001
+for n, line in enumerate(added[:1000]):
+    assert line.endswith(f"in /Folder {n} of 0, and looks like https://x.example/{n}/0"), line
 PY

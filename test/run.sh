@@ -1,11 +1,15 @@
 #!/bin/sh
-# Runs README.md's example through the built program, $PROGRAM. It starts in an empty folder.
+# Runs README.md's examples through the built program, $PROGRAM. It starts in an empty folder.
 set -eu
 
 cp -R "$(dirname "$0")/../examples" .
 "$PROGRAM" examples/laptop.html examples/desktop.html --out merged.html > report.txt
 diff examples/expected/merged.html merged.html
 diff examples/expected/report.txt report.txt
+
+"$PROGRAM" examples/laptop.html examples/desktop.html --keep-first --out kept.html > kept-report.txt
+diff examples/expected/kept.html kept.html
+diff examples/expected/kept-report.txt kept-report.txt
 
 # A link to an export is still that export.
 cp examples/laptop.html before.html
