@@ -2,7 +2,7 @@
 import ./collection { Collection }
 import ./folders { Folders, merge_folders }
 import ./homes { Rank, rank_folders }
-import ./plan { Choice }
+import ./plan { Choice, are_same_links, is_from_its_copies, prefers_first_export }
 import ./roles { role_of }
 import ./titles
 
@@ -12,6 +12,12 @@ data Place { is_off_toolbar: Bool, rank: Rank }
 Place is Ordered
 
 pub fn keep_in_place(edit choices: [Choice], found: Collection, folders: Folders) {
+  proved require every choice in choices { is_from_its_copies(choice, folders) }
+  claim are_same_links(choices, old choices)
+  claim every choice in choices {
+    is_from_its_copies(choice, folders) and prefers_first_export(choice)
+  }
+
   places = places_in(found.first_export())
   for edit choice in choices { keep_link(edit choice, places, folders) }
 }
@@ -28,10 +34,17 @@ fn places_in(first: Collection) -> List<Place> {
 }
 
 fn keep_link(edit choice: Choice, places: [Place], folders: Folders) {
-  // The copies are in the order that they were read, so the first export's come first.
-  own = choice.copies[..choice.copies.count(each => each.origin.is_first_export())]
-  kept = own.find_min_by(each => places[each.origin.parent]) else return
-  staying = own[kept]
+  proved require is_from_its_copies(choice, folders)
+  claim are_same_links([choice], [old choice])
+  claim is_from_its_copies(choice, folders) and prefers_first_export(choice)
+
+  var own = List<Size>()
+  for at, each in choice.copies {
+    if each.origin.is_first_export() { own.push(at) }
+  }
+
+  kept = own.min_by(at => places[choice.copies[at].origin.parent]) else return
+  staying = choice.copies[kept]
   choice.folder = folders.id_by_source[staying.origin.parent]
   choice.kept = kept
 

@@ -63,6 +63,28 @@ pub spec fn is_from_its_copies(choice: Choice, folders: Folders) -> Bool {
     and any each in choice.copies { each.link.details.title == choice.link.details.title }
 }
 
+// The first export lacks the link, and one of the moves took it from a folder that it was in.
+pub spec fn has_followed(choice: Choice, folders: Folders, moves: [Move]) -> Bool {
+  (every each in choice.copies { each.origin.file != 0 }) and any move in moves {
+    move.to == choice.folder and is_from_its_copies(Choice { ..choice, folder: move.from }, folders)
+  }
+}
+
+// If the first export has the link, the copy whose place it takes is one of that export's.
+pub spec fn prefers_first_export(choice: Choice) -> Bool {
+  (every each in choice.copies { each.origin.file != 0 })
+    or (choice.copies.get(choice.kept) is some(kept) and kept.origin.file == 0)
+}
+
+// The choices are about the same copies, and have the same addresses and dates.
+pub spec fn are_same_links(choices: [Choice], others: [Choice]) -> Bool {
+  choices.size == others.size and every at in 0..choices.size {
+    identical(choices[at].copies, others[at].copies)
+      and choices[at].link.address == others[at].link.address
+      and choices[at].link.details.added == others[at].link.details.added
+  }
+}
+
 // The tree has one link to this link's page, whose date is no later. This goes by the addresses as
 // they were written, so it doesn't trust their keys.
 pub spec fn has_page_once(entries: [Entry], link: Link) -> Bool {
@@ -119,7 +141,16 @@ pub fn make_plan(found: Collection, keep_first: Bool = false) -> Plan {
 
   // The report is made from the choices.
   claim are_complete(result.choices, found.links)
-  claim every choice in result.choices { is_from_its_copies(choice, result.folders) }
+  claim every choice in result.choices {
+    is_from_its_copies(choice, result.folders) or has_followed(choice, result.folders, result.moves)
+  }
+
+  claim result.keep_first == keep_first
+  claim if keep_first {
+    every choice in result.choices { prefers_first_export(choice) }
+  } else {
+    result.moves.is_empty()
+  }
 
   folders = merge_folders(found)
   var choices = choose_all(found.links, folders, rank_folders(found, folders))
