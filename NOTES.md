@@ -1,9 +1,7 @@
 # Notes
 
 ## Open questions about the spec
-- **With `--keep-first`, do two folders of one name in one place both stay?** The ticket keeps each of the first export's folders, but leaves the matching of folders as it was. So they still become one, as do two toolbars, with their items in the order that they were read.
-- **Does a title that's some other address "repeat the address"?** It has always been ranked as one that does, since a redirect leaves such titles. So with `--keep-first` it can be replaced too, except on the toolbar.
-- **Does `http://x.org:443/` look like `https://x.org/`?** No: a port is only ignored if it's the default for that address's own scheme.
+- **With `--keep-first --sort`, may another export move one of my links within its folder?** The ticket sorts my own items too, so rule 9 now only keeps their order without `--sort`. The sort goes by the file that's saved. So a link of mine called "Untitled" is placed by the real title that another export gave it, and a folder of mine that another export marks as the toolbar isn't sorted. Going by the first export alone would save a file that's out of order, or a toolbar that's sorted.
 
 ## Rules that must always hold
 1. I lose no link, and get none twice: every distinct address appears exactly once in the result.
@@ -14,9 +12,11 @@
 6. My exports are never changed.
 7. A merge that exits with 0 has told me of every export that may be cut off, and every keyword that it dropped.
 8. Merging a result again with its own exports, in any order, changes no link's description.
-9. With `--keep-first`, no other export can change which folder one of the first export's links is in, or their order.
+9. With `--keep-first`, no other export can change which folder one of the first export's links is in, or their order, unless `--sort` orders them by their saved titles.
 10. With it, every address that the first export lacks is saved once, and is listed once under "Links added" with the folder that it's really in.
 11. Without it, none of that option's rules touches the result or the report.
+12. `--sort` changes nothing but order. The saved file has the same folders and links, with the same homes, titles, dates and other details, and the report is the same, word for word.
+13. Without `--sort`, none of its rules touches the result or the report.
 
 ## Other rules
 - A file has to have the bookmark doctype or a DL list, so an empty one is refused. Missing and extra list tags are tolerated, so a file that's cut off between two tags is read as far as it goes, with a warning. A `</DL>` with no list open closes nothing. An export with no outer list, such as Safari's, gets no warning if it's cut between two of its top folders.
@@ -33,7 +33,8 @@
 - A line under "Keywords dropped" has the address as it's saved. A tag with several SHORTCUTURLs has several keywords. One on a folder, or on an anchor with no address, isn't a keyword, and the report doesn't mention dropping it.
 - A web address that a browser would have to repair has to match exactly: one with no host, or with a backslash, a tab or a line break before its query.
 - A tracking parameter's name has to match in case. One whose value has a semicolon isn't ignored, since another parameter may follow that.
-- Folder names are compared without regard to case, and two folders of one name in one place become one, even within an export.
+- Folder names are compared without regard to case, and two folders of one name in one place become one, even within an export. So do two toolbars. That holds with `--keep-first` too, and their items are then in the order that they were read.
+- A title that's some other address is ranked as one that repeats the link's own, since a redirect leaves such titles. So with `--keep-first` it can be replaced too, except on the toolbar.
 - PERSONAL_TOOLBAR_FOLDER and UNFILED_BOOKMARKS_FOLDER only mark a folder if their value is `true`, and one with both is a toolbar. A folder for unfiled links is a catch-all, whatever its name.
 - Subfolders of one name under a renamed parent become one, unless one of them is paired elsewhere. If that would put two folders of one export together, the name wins and the pair is withdrawn.
 - Alike folders of the same name are paired first, even if another pair has a larger fraction of its links in common. The fraction decides among those, and among the rest. The report lists every pair with its counts. Catch-all folders are never paired by contents. src/roles.stet lists their names, and src/titles.stet the placeholder titles. Both lists are in English.
@@ -46,4 +47,9 @@ With `--keep-first`:
 - The first export's own marks say which of its folders is the toolbar, or is for unfiled links, when its links' places and titles are chosen. A mark from another export is still saved on the merged folder, and then no added link follows the rest into it.
 - Of two copies that are placed equally well, even on the toolbar, the first stays.
 - An added link that follows the rest is ordered by its copy in the folder that it left, and Duplicates marks that copy `kept`.
-- Addresses are compared for looking alike after their spelling has been evened out, so `WWW.` counts as `www.`, and `/a/.` ends with a slash. One that a browser would have to repair looks like no other.
+- Addresses are compared for looking alike after their spelling has been evened out, so `WWW.` counts as `www.`, and `/a/.` ends with a slash. One that a browser would have to repair looks like no other. A port is only ignored if it's the default for that address's own scheme, so `http://x.org:443/` doesn't look like `https://x.org/`.
+
+With `--sort`:
+- Titles are compared just as folder names are. So "ß" counts as "ss", an accented letter is the same whether it was typed as one character or two, and spaces of any kind at either end are ignored. A title of nothing but spaces is no title.
+- A placeholder such as "Untitled", or an address, is sorted like any other title.
+- The toolbar is the folder that's marked as the toolbar in the saved file, at any depth. One that's only named "Bookmarks bar" is sorted.
