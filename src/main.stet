@@ -19,6 +19,7 @@ data Options {
   out: cli.File,     // save the merged bookmarks here
   replace: Bool,     // overwrite that file if it exists
   keep_first: Bool,  // keep the first export's layout, and only add to it
+  sort: Bool,        // sort every folder but the toolbar by title, subfolders first
 }
 
 type Exports = List<cli.File> where it.size > 0
@@ -34,9 +35,10 @@ fn standard_output() -> Path { "/dev/stdout" }
 claim before save(html, options) {
   (any cli.read<Options>(_, _, _, _, _) returned given { identical(given, options) })
     and any read_exports(named) returned found {
-      identical(named, options.exports) and any make_plan(planned, keep_first) returned plan {
+      identical(named, options.exports) and any make_plan(planned, keep_first, sort) returned plan {
         identical(planned, found)
           and keep_first == options.keep_first
+          and sort == options.sort
           and last reads_back(checked, entries) returned true
           and checked == html
           and identical(entries, plan.entries)
@@ -170,7 +172,7 @@ fn run(options: Options) {
   // A run that succeeds has saved its one plan, and has printed the report on that plan.
   claim make_plan.calls.size <= 1
   claim if succeeds {
-    save returned _ and any make_plan(found, _) returned plan {
+    save returned _ and any make_plan(found, _, _) returned plan {
       any report.describe(described_exports, described_plan) returned text {
         identical(described_exports, found)
           and identical(described_plan, plan)
@@ -196,7 +198,7 @@ fn run(options: Options) {
     tell("{system.unquoted_line(name)} may be cut off, so links may be missing", options.exports)
   }
 
-  plan = make_plan(found, options.keep_first)
+  plan = make_plan(found, options.keep_first, options.sort)
   html = writer.write_tree(plan.entries)
   if not reads_back(html, plan.entries) {
     panic("the merged bookmarks don't read back as planned, so they weren't saved")

@@ -65,6 +65,14 @@ test "with --keep-first, the other exports don't move a link" with scenarios {
   })
 }
 
+test "with --sort, the saved file is in another order, and the report is the same" with scenarios {
+  with_exports(() => {
+    expect run_command("laptop desktop -o sorted --sort") == run_command("laptop desktop -o all")
+    expect read_file("sorted") == html("Food[ Pies[ a@100|Pie ] b ] c")
+    expect run_command("--help").stdout.contains("--sort")
+  })
+}
+
 test "nothing is saved if an export can't be read" with scenarios {
   with_exports(() => {
     write_file("json", "\{}")

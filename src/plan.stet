@@ -7,6 +7,7 @@ import ./folding
 import ./homes { Rank, rank_folders }
 import ./keeping
 import ./pages
+import ./sorting
 import ./strays { Move }
 
 // What became of one address.
@@ -123,7 +124,7 @@ proof fn one_key_is_one_page(entries: [Entry], link: Link) {
   }
 }
 
-pub fn make_plan(found: Collection, keep_first: Bool = false) -> Plan {
+pub fn make_plan(found: Collection, keep_first: Bool = false, sort: Bool = false) -> Plan {
   // Every distinct address appears exactly once.
   claim every each in found.links {
     result.entries.count(
@@ -162,7 +163,9 @@ pub fn make_plan(found: Collection, keep_first: Bool = false) -> Plan {
   }
 
   is_needed = needed_folders(found, folders, choices, keep_first)
-  entries = lay_out(found, folders, is_needed, choices)
+  var entries = lay_out(found, folders, is_needed, choices)
+  if sort { entries = sorting.sort_tree(entries) }
+
   Plan { keep_first, folders, choices, moves, is_needed, entries }
 }
 

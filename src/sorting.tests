@@ -1,6 +1,11 @@
 import ./addresses { Address }
 import ./bookmarks { Details, Link }
-import ./sketches { sketch, tree }
+import ./generated { exports_of }
+import ./plan { make_plan }
+import ./reader
+import ./report { describe }
+import ./sketches { collect, sketch, tree }
+import ./writer
 
 fn sorted(text: Str) -> Text { sketch(sort_tree(tree(text))) }
 
@@ -130,4 +135,44 @@ test "any tree is sorted as a plain model says" (steps: List<Step>) {
   nodes = nodes_of(steps, edit at, is_top: true)
   expect sort_tree(entries_of(nodes, 0, sort: false))
     == entries_of(in_title_order(nodes), 0, sort: true)
+}
+
+fn merged(exports: [Str], keep_first: Bool) -> Text {
+  sketch(make_plan(collect(exports), keep_first, sort: true).entries)
+}
+
+test "a merge is sorted by the titles and the toolbar that are saved" {
+  (exports, expected) = each(
+    (["1|Pie 2|Untitled 3", "3|Jam 2|Apples"], "2 3 1"),
+    (["Bar[ 1|Pie 2|Jam ]", "*Bar[ 3|Apples ]"], "Bar[ 1 2 3 ]"),
+    (["Misc[ 3|Jam ] Tarts[ 1 2 ]", "Cakes[ 1 2 ]"], "Misc[ 3 ] Tarts[ 1 2 ]"),
+  )
+  expect merged(exports, keep_first: each(false, true)) == expected
+}
+
+test "a link that follows the rest is sorted in among them" {
+  exports = ["Food[ 1|B 2|D 3|E 4|F ]", "Old[ 1|B 2|D 5|C ]"]
+  expect merged(exports, keep_first: true) == "Food[ 1 5 2 3 4 ]"
+}
+
+// Each item with all of its details, after those of the folders that it's in.
+fn items_with_homes(entries: [Entry]) -> List<List<Item>> {
+  var path = List<Item>(), paths = List<List<Item>>()
+  for entry in entries {
+    path.truncate(entry.depth)
+    path.push(entry.item)
+    paths.push(path)
+  }
+
+  paths
+}
+
+test "sorting a merge changes nothing but order" (steps: List<generated.Step>, keep_first: Bool) {
+  found = exports_of(steps).collect()
+  (usual, plan) = (make_plan(found, keep_first), make_plan(found, keep_first, sort: true))
+  expect describe(found, plan) == describe(found, usual)
+
+  saved = items_with_homes(reader.read_tree(writer.write_tree(plan.entries)).entries)
+  expect saved.size == usual.entries.size
+  for item in items_with_homes(usual.entries) { expect saved.count(each => each == item) == 1 }
 }
