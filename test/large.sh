@@ -64,3 +64,20 @@ assert len(added) == 5001
 for n, line in enumerate(added[:1000]):
     assert line.endswith(f"in /Folder {n} of 0, and looks like https://x.example/{n}/0"), line
 PY
+
+"$PROGRAM" 0.html stale.html 1.html 2.html 3.html 4.html deep.html --keep-first --sort \
+  --out sorted.html > sorted-report
+cmp report sorted-report
+
+# In each folder, one link is "A longer title", and the 24 that are called "Page" tie.
+python3 - <<'PY'
+import re
+
+kept, ordered = open("kept.html").read(), open("sorted.html").read()
+assert sorted(ordered.splitlines()) == sorted(kept.splitlines())
+items = re.findall(r">(Deep|Deeper|Folder \d+ of \d)<|x\.example/(\d+/\d+/?)", ordered)
+expected = ["Deeper"] * 1000 + ["Deep"]
+for n in sorted(range(1000), key=str):
+    expected += [f"Folder {n} of 0", *(f"{n}/{page}" for page in ["0/", *range(24)])]
+assert [title or link for title, link in items] == expected
+PY

@@ -11,6 +11,10 @@ diff examples/expected/report.txt report.txt
 diff examples/expected/kept.html kept.html
 diff examples/expected/kept-report.txt kept-report.txt
 
+"$PROGRAM" examples/laptop.html examples/desktop.html --sort --out sorted.html > report.txt
+diff examples/expected/sorted.html sorted.html
+diff examples/expected/report.txt report.txt
+
 # A link to an export is still that export.
 cp examples/laptop.html before.html
 ln -s examples/laptop.html link.html
