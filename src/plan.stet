@@ -169,6 +169,16 @@ pub fn make_plan(found: Collection, keep_first: Bool = false, sort: Bool = false
   Plan { keep_first, folders, choices, moves, is_needed, entries }
 }
 
+// Sorting changes nothing in a plan but the order of its entries.
+pub proof fn sorting_only_reorders(found: Collection, keep_first: Bool) {
+  claim if make_plan(found, keep_first, sort: false) returns usual {
+    if make_plan(found, keep_first, sort: true) returns sorted {
+      identical(sorted, Plan { ..usual, entries: sorted.entries })
+        and is_permutation(sorted.entries, usual.entries)
+    }
+  }
+}
+
 fn choose_all(links: [FoundLink], folders: Folders, ranks: [Rank]) -> List<Choice> {
   claim are_complete(result, links)
   claim every choice in result { is_faithful(choice.link, links) }

@@ -4,7 +4,7 @@ import time
 import ./bookmarks { Link }
 import ./collection { Collection, top_level }
 import ./folding
-import ./plan { Choice, Plan }
+import ./plan { Choice, Plan, make_plan, sorting_only_reorders }
 
 pub fn describe(found: Collection, plan: Plan) -> Text {
   lines = [summary(found, plan)]
@@ -18,6 +18,17 @@ pub fn describe(found: Collection, plan: Plan) -> Text {
 
   // Titles come from web pages, so they mustn't be able to control a terminal or forge a line.
   lines.map(line => "{printf.replace_control_chars(line)}\n").join("")
+}
+
+// The report is the same with --sort, word for word.
+pub proof fn ignores_sorting(found: Collection, keep_first: Bool) {
+  claim if make_plan(found, keep_first, sort: false) returns usual {
+    if make_plan(found, keep_first, sort: true) returns sorted {
+      describe(found, sorted) == describe(found, usual)
+    }
+  }
+
+  sorting_only_reorders(found, keep_first)
 }
 
 fn summary(found: Collection, plan: Plan) -> Text {

@@ -16,9 +16,14 @@ const on_toolbar = Place { is_link: false, is_untitled: false, name: "" }
 data Row { path: List<Size>, entry: Entry }
 
 pub fn sort_tree(take entries: List<Entry>) -> List<Entry> {
+  // Nothing is lost, added or changed, and each item keeps its depth.
+  claim is_permutation(result, old entries)
+
   ranks = ranks_of(places_of(entries))
   var path = List<Size>(), rows = List<Row>()
   for at, entry in take entries {
+    invariant identical(rows.map(row => row.entry), (old entries)[..at])
+
     path.truncate(entry.depth)
     path.push(ranks[at])
     rows.push(Row { path, entry })
