@@ -4,7 +4,7 @@ import time
 import ./bookmarks { Link }
 import ./collection { Collection, top_level }
 import ./folding
-import ./plan { Choice, Plan, make_plan, sorting_only_reorders }
+import ./plan { Choice, Plan, make_plan }
 
 pub fn describe(found: Collection, plan: Plan) -> Text {
   lines = [summary(found, plan)]
@@ -27,8 +27,6 @@ pub proof fn ignores_sorting(found: Collection, keep_first: Bool) {
       describe(found, sorted) == describe(found, usual)
     }
   }
-
-  sorting_only_reorders(found, keep_first)
 }
 
 fn summary(found: Collection, plan: Plan) -> Text {
