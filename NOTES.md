@@ -1,7 +1,7 @@
 # Notes
 
 ## Open questions about the spec
-- **With `--keep-first --sort`, may another export move one of my links within its folder?** The ticket sorts my own items too, so rule 9 now only keeps their order without `--sort`. The sort goes by the file that's saved. So a link of mine called "Untitled" is placed by the real title that another export gave it, and a folder of mine that another export marks as the toolbar isn't sorted. Going by the first export alone would save a file that's out of order, or a toolbar that's sorted.
+None.
 
 ## Rules that must always hold
 1. I lose no link, and get none twice: every distinct address appears exactly once in the result.
@@ -12,7 +12,7 @@
 6. My exports are never changed.
 7. A merge that exits with 0 has told me of every export that may be cut off, and every keyword that it dropped.
 8. Merging a result again with its own exports, in any order, changes no link's description.
-9. With `--keep-first`, no other export can change which folder one of the first export's links is in, or their order, unless `--sort` orders them by their saved titles.
+9. With `--keep-first`, my links, which are the first export's, always keep their folders, whatever the other exports have. Without `--sort`, they keep their order too.
 10. With it, every address that the first export lacks is saved once, and is listed once under "Links added" with the folder that it's really in.
 11. Without it, none of that option's rules touches the result or the report.
 12. `--sort` changes nothing but order. The saved file has the same folders and links, with the same homes, titles, dates and other details, and the report is the same, word for word.
@@ -50,6 +50,7 @@ With `--keep-first`:
 - Addresses are compared for looking alike after their spelling has been evened out, so `WWW.` counts as `www.`, and `/a/.` ends with a slash. One that a browser would have to repair looks like no other. A port is only ignored if it's the default for that address's own scheme, so `http://x.org:443/` doesn't look like `https://x.org/`.
 
 With `--sort`:
+- The sort goes by the saved titles and the saved toolbar, even with `--keep-first`, and even if another export gave the title or the mark.
 - Titles are compared just as folder names are. So "ß" counts as "ss", an accented letter is the same whether it was typed as one character or two, and spaces of any kind at either end are ignored. A title of nothing but spaces is no title.
 - A placeholder such as "Untitled", or an address, is sorted like any other title.
 - The toolbar is the folder that's marked as the toolbar in the saved file, at any depth. One that's only named "Bookmarks bar" is sorted.
