@@ -103,6 +103,7 @@ test "paired folders are from different exports, and do share most of their link
     expect [pair.first, pair.second].all(
       id => exports.folders[id].path.last()?.is_subject() == true
     )
+    expect not exports.is_in_trash(pair.first) and not exports.is_in_trash(pair.second)
     expect pair.shared >= 2 and pair.shared > pair.total - pair.shared
     expect [false, true].any(with_subfolders => {
       first = pages_in(exports, pair.first, with_subfolders)
@@ -124,6 +125,11 @@ test "folders with one path or mark are merged, and no others without a reason" 
   for a, first in exports.folders {
     for b, second in exports.folders {
       if first.path == second.path { expect ids[a] == ids[b] }
+
+      if exports.is_in_trash(a) != exports.is_in_trash(b) {
+        expect ids[a] != ids[b]
+        continue
+      }
 
       mark = first.path.last()?.mark else ""
       has_one_mark = mark != "" and second.path.last()?.mark == mark

@@ -20,13 +20,14 @@ pub table Name | title: Str | mark: Str {
   work         | "Work"     | ""
   home         | "Home"     | ""
   tax          | "Tax"      | ""
+  trash        | "Trash"    | ""
   misc         | "Misc"     | ""
   toolbar      | "Bar"      | "PERSONAL_TOOLBAR_FOLDER"
   unfiled      | "Loose"    | "UNFILED_BOOKMARKS_FOLDER"
   also_unfiled | "Weitere"  | "UNFILED_BOOKMARKS_FOLDER"
 }
 
-pub fn Name.is_subject(self) -> Bool { self is :work | :home | :tax }
+pub fn Name.is_subject(self) -> Bool { self is :work | :home | :tax | :trash }
 
 pub table Title | text: Str           | usefulness: Int {
   blank         | ""                  | 0
@@ -103,6 +104,8 @@ pub fn Exports.copies_of(self, page: Page) -> List<SourceLink> {
   @links.filter(link => link.seen.page == page)
 }
 
+pub fn Exports.is_in_trash(self, folder: Size) -> Bool { @folders[folder].path.has(:trash) }
+
 pub fn Sighting.address(self) -> Text {
   "http://x.org/{@spelling.prefix}{@page.name}{@spelling.suffix}"
 }
@@ -141,6 +144,7 @@ pub fn Exports.best_placed(self, merged: Folders, copies: [SourceLink]) -> Size 
     path = @merged_path(merged, each.folder)
     neighbors = @links.filter(link => @merged_path(merged, link.folder) == path)
     (
+      @is_in_trash(each.folder),
       -path.count(name => name.is_subject()),
       path.count(name => name is :misc | :unfiled | :also_unfiled),
       path.is_empty(),
@@ -159,6 +163,11 @@ pub fn Exports.staying(self, merged: Folders, page: Page) -> Size? {
   copies = @copies_of(page)
   if copies.is_empty() { return none }
 
-  copies.find_where(each => @folders[each.folder].path.last() == :toolbar)
-    else @best_placed(merged, copies)
+  best = @best_placed(merged, copies)
+  on_toolbar = copies.find_where(each => {
+    @folders[each.folder].path.last() == :toolbar
+      and @is_in_trash(each.folder) == @is_in_trash(copies[best].folder)
+  })
+
+  on_toolbar else best
 }

@@ -46,6 +46,14 @@ test "neither folder may be the toolbar, a catch-all or the top level" {
   expect kept(["{open}{grown}{close}", "Old[ 1 2 a ]"]) == "{shown}{grown}{close} Old[ a ]"
 }
 
+test "nothing follows into the trash, out of it or within it" {
+  (open, close) = each(("Trash[", "]"), ("Home[ tRASH[ Sub[", "] ] ]"))
+  expect kept(["New[ {grown} ]", "{open} 1 2 a {close}"]) == "New[ {grown} ] {open} a {close}"
+  expect kept(["{open} {grown} {close}", "Old[ 1 2 a ]"]) == "{open} {grown} {close} Old[ a ]"
+  expect kept(["{open} {grown} {close}", "{open} Old[ 1 2 a ] {close}"])
+    == "{open} {grown} Old[ a ] {close}"
+}
+
 test "nothing follows into a folder that another export marks as the toolbar" {
   expect kept(["Bar[ {grown} ]", "*Bar[ ] Old[ 1 2 a ]"]) == "Bar[ {grown} ] Old[ a ]"
 }
@@ -58,6 +66,7 @@ table Label | opening: Str | is_subject: Bool {
   z         | "Z["         | true
   misc      | "Misc["      | false
   toolbar   | "*Bar["      | false
+  trash     | "Trash["     | false
 }
 
 type Start = Int where 0 <= it <= 6
