@@ -1,7 +1,7 @@
 # Notes
 
 ## Open questions about the spec
-None.
+- **Should the links in a folder's trash count when that folder is paired?** The trash itself is never paired, but the folder around it is still compared with all that's below it, as the ticket doesn't change that. So Home, with three of an older Recipes' four links in Home/Trash, is paired with Recipes, and all four are saved in Home.
 
 ## Rules that must always hold
 1. I lose no link, and get none twice: every distinct address appears exactly once in the result.
@@ -17,6 +17,7 @@ None.
 11. Without it, none of that option's rules touches the result or the report.
 12. `--sort` changes nothing but order. The saved file has the same folders and links, with the same homes, titles, dates and other details, and the report is the same, word for word.
 13. Without `--sort`, none of its rules touches the result or the report.
+14. A link that any export has outside the trash is saved outside it, unless `--keep-first` keeps it there.
 
 ## Other rules
 - A file has to have the bookmark doctype or a DL list, so an empty one is refused. Missing and extra list tags are tolerated, so a file that's cut off between two tags is read as far as it goes, with a warning. A `</DL>` with no list open closes nothing. An export with no outer list, such as Safari's, gets no warning if it's cut between two of its top folders.
@@ -36,6 +37,7 @@ None.
 - Folder names are compared without regard to case, and two folders of one name in one place become one, even within an export. So do two toolbars. That holds with `--keep-first` too, and their items are then in the order that they were read.
 - A title that's some other address is ranked as one that repeats the link's own, since a redirect leaves such titles. So with `--keep-first` it can be replaced too, except on the toolbar.
 - PERSONAL_TOOLBAR_FOLDER and UNFILED_BOOKMARKS_FOLDER only mark a folder if their value is `true`, and one with both is a toolbar. A folder for unfiled links is a catch-all, whatever its name.
+- A folder in the trash never becomes one with a folder outside it, even if both are marked as the toolbar, or for unfiled links. Each is saved with its mark. A marked folder that's called "Trash" is the trash.
 - Subfolders of one name under a renamed parent become one, unless one of them is paired elsewhere. If that would put two folders of one export together, the name wins and the pair is withdrawn.
 - Alike folders of the same name are paired first, even if another pair has a larger fraction of its links in common. The fraction decides among those, and among the rest. The report lists every pair with its counts. Catch-all folders are never paired by contents. src/roles.stet lists their names, and src/titles.stet the placeholder titles. Both lists are in English.
 - A folder that the merge empties is left out and named in the report. One that was empty in every export that has it stays, and with `--keep-first` so does each of the first export's.

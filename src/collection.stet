@@ -1,5 +1,6 @@
 // Everything in all of the exports, with the place where each item was found.
 import ./bookmarks { Details, Link, Tree }
+import ./roles { is_trash }
 
 // The exports share one folder that stands for their top levels. It's its own parent.
 pub const top_level = 0
@@ -12,7 +13,7 @@ pub data Origin {
 
 pub fn Origin.is_first_export(self) -> Bool { @file == 0 }
 
-pub data FoundFolder { origin: Origin, details: Details }
+pub data FoundFolder { origin: Origin, details: Details, is_in_trash: Bool }
 pub data FoundLink { origin: Origin, link: Link }
 
 pub type Collection {
@@ -24,7 +25,8 @@ pub type Collection {
 
 pub fn Collection.new() -> Collection {
   origin = Origin { file: 0, parent: top_level, order: 0 }
-  Collection { folders: [FoundFolder { origin, details: Details { title: "" } }] }
+  top = FoundFolder { origin, details: Details { title: "" }, is_in_trash: false }
+  Collection { folders: [top] }
 }
 
 // The first export's folders and links. Each folder has the same index as here.
@@ -56,8 +58,9 @@ pub fn Collection.add(edit self, file_name: Str, tree: Tree) {
     match entry.item {
       :link(link) => @links.push(FoundLink { origin, link })
       :folder(details) => {
+        is_in_trash = is_trash(details) or @folders[origin.parent].is_in_trash
         open_folders.push(@folders.size)
-        @folders.push(FoundFolder { origin, details })
+        @folders.push(FoundFolder { origin, details, is_in_trash })
       }
     }
   }

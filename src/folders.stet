@@ -12,6 +12,7 @@ pub data Folder {
   // The collection's folders that became this one. The first gives it its name and its place.
   sources: List<Size>,
   details: Details,
+  is_in_trash: Bool,  // Either all of its sources are, or none is.
 }
 
 pub fn Folder.is_in_first_export(self, found: Collection) -> Bool {
@@ -132,21 +133,31 @@ fn Groups.join(edit self, first_source: Size, second_source: Size) -> Outcome {
 fn Groups.by_source(edit self) -> List<Size> { @id_by_source.map(id => @joined.find(id)) }
 
 // Sources become one folder if they have the same number in `groups`, or else if they have the same
-// name and their parents became one.
+// name and their parents became one. Those in the trash never join those outside it, or a deleted
+// toolbar could take the real one's links with it.
 fn overlay(sources: [FoundFolder], groups: [Size]) -> Folders {
-  top = Folder { parent: top_level, sources: [top_level], details: sources[top_level].details }
+  top = Folder {
+    parent: top_level,
+    sources: [top_level],
+    details: sources[top_level].details,
+    is_in_trash: false,
+  }
+
   var folders = Folders { all: [top], id_by_source: [top_level] }
-  var id_by_group = Map<Size, Size>(), id_by_name = Map<(Size, Text), Size>()
+  var id_by_group = Map<(Size, Bool), Size>(), id_by_name = Map<(Size, Text), Size>()
   for source in 1..sources.size {
-    details = sources[source].details
-    parent = folders.id_by_source[sources[source].origin.parent]
+    FoundFolder { origin, details, is_in_trash } = sources[source]
+    parent = folders.id_by_source[origin.parent]
+    group = (groups[source], is_in_trash)
     name = (parent, unicode.name_key(details.title))
-    id: Size = id_by_group.get(groups[source]) else id_by_name.get(name) else folders.all.size
-    if id == folders.all.size { folders.all.push(Folder { parent, sources: [], details }) }
+    id: Size = id_by_group.get(group) else id_by_name.get(name) else folders.all.size
+    if id == folders.all.size {
+      folders.all.push(Folder { parent, sources: [], details, is_in_trash })
+    }
 
     folders.all[id].sources.push(source)
     folders.id_by_source.push(id)
-    id_by_group[groups[source]] = id
+    id_by_group[group] = id
     if not id_by_name.has(name) { id_by_name[name] = id }
   }
 

@@ -5,6 +5,7 @@ import ./roles { role_of }
 
 // The lowest rank is the best. Each field only breaks ties in those above it.
 pub data Rank {
+  is_in_trash: Bool,
   generality: Int,     // Falls by one for each subject folder in the path.
   catch_alls: Int,     // How many catch-all folders are in the path.
   is_top_level: Bool,  // The toolbar was a choice, and the top level wasn't.
@@ -19,12 +20,24 @@ pub fn rank_folders(found: Collection, folders: Folders) -> List<Rank> {
     keys[folders.id_by_source[each.origin.parent]].add(each.link.address.key)
   }
 
-  var ranks: List<Rank> = [
-    Rank { generality: 0, catch_alls: 0, is_top_level: true, addresses: keys[top_level].size },
-  ]
+  top = Rank {
+    is_in_trash: false,
+    generality: 0,
+    catch_alls: 0,
+    is_top_level: true,
+    addresses: keys[top_level].size,
+  }
+
+  var ranks: List<Rank> = [top]
   for id in 1..folders.all.size {
     folder = folders.all[id]
-    var rank = Rank { ..ranks[folder.parent], is_top_level: false, addresses: keys[id].size }
+    var rank = Rank {
+      ..ranks[folder.parent],
+      is_in_trash: folder.is_in_trash,
+      is_top_level: false,
+      addresses: keys[id].size,
+    }
+
     match role_of(folder.details) {
       :subject => rank.generality -= 1
       :catch_all | :unfiled => rank.catch_alls += 1

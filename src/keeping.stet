@@ -7,7 +7,7 @@ import ./roles { role_of }
 import ./titles
 
 // One of the first export's folders, as a place for a link to stay. The lowest is the best.
-data Place { is_off_toolbar: Bool, rank: Rank }
+data Place { is_in_trash: Bool, is_off_toolbar: Bool, rank: Rank }
 
 Place is Ordered
 
@@ -28,6 +28,7 @@ fn places_in(first: Collection) -> List<Place> {
   folders = merge_folders(first)
   ranks = rank_folders(first, folders)
   folders.id_by_source.map(id => Place {
+    is_in_trash: folders.all[id].is_in_trash,
     is_off_toolbar: role_of(folders.all[id].details) is not :toolbar,
     rank: ranks[id],
   })

@@ -21,6 +21,8 @@ test "a link stays with the best of its copies in the first export, whose folder
     // A folder on the toolbar isn't the toolbar.
     (["*Bar[ Food[ a ] ] Food[ Pies[ a ] ]", "a"], "Bar[ Food[ ] ] Food[ Pies[ a ] ]"),
     (["a Misc[ a b ] Food[ b ]", "Food[ a ]"], "a Misc[ ] Food[ b ]"),
+    // A toolbar that has been deleted doesn't win.
+    (["Trash[ *Bar[ a ] ] Misc[ a ]", "Trash[ a ]"], "Trash[ Bar[ ] ] Misc[ a ]"),
     // The others don't count towards a folder's size.
     (["Tax[ a b c ] Bills[ a b ]", "Bills[ d e ]"], "Tax[ c ] Bills[ a b d e ]"),
     // Nor do their marks count.

@@ -61,6 +61,7 @@ fn compare(found: Collection, files: [Set<Size>], contents: [Contents]) -> List<
   for second, folder in found.folders {
     // Links that have moved out of "Unsorted" don't make their new folder a renamed "Unsorted".
     if second == top_level or role_of(folder.details) is not :subject { continue }
+    if folder.is_in_trash { continue }
 
     var shared_counts = Map<Size, Int>()
     for address in contents[second] {

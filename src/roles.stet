@@ -22,6 +22,9 @@ pub fn role_of(folder: Details) -> Role {
   if catch_all_names.has(name) or is_import(name) { :catch_all } else { :subject }
 }
 
+// Everything inside such a folder is in the trash too, whatever its role.
+pub fn is_trash(folder: Details) -> Bool { unicode.name_key(folder.title) == "trash" }
+
 // Browsers put what they import in "Imported From Firefox", "Imported (2)" or "Imported 1/2/24".
 fn is_import(name: Str) -> Bool {
   rest = name.strip_prefix("imported ") else return false
@@ -39,3 +42,6 @@ expect role_of(Details {
     (each("personal_toolbar_folder", "unfiled_bookmarks_folder"), each("false", "")),
   ]),
 }) == :subject
+
+expect is_trash(Details { title: each("Trash", "TRASH", "trash") })
+expect not is_trash(Details { title: each("", "Trash talk", "Old Trash", "Bin", "Papierkorb") })

@@ -28,7 +28,7 @@ pub fn find_moves(found: Collection, folders: Folders, choices: [Choice]) -> Lis
     if not tally.is_home_to_added or folders.all[from].is_in_first_export(found) { continue }
     for to, shared in tally.kept_by_folder {
       is_most = shared >= 2 and 2 * shared > tally.total
-      if is_most and is_subject(folders, from) and is_subject(folders, to) {
+      if is_most and is_subject_in_use(folders, from) and is_subject_in_use(folders, to) {
         moves.push(Move { from, to, shared, total: tally.total })
       }
     }
@@ -52,8 +52,9 @@ fn tally_folders(folders: Folders, choices: [Choice]) -> List<Tally> {
   tallies
 }
 
-fn is_subject(folders: Folders, id: Size) -> Bool {
-  id != top_level and role_of(folders.all[id].details) is :subject
+fn is_subject_in_use(folders: Folders, id: Size) -> Bool {
+  folder = folders.all[id]
+  id != top_level and role_of(folder.details) is :subject and not folder.is_in_trash
 }
 
 pub fn follow(edit choices: [Choice], moves: [Move]) {
