@@ -830,3 +830,57 @@ test "with --keep-first, only what I've deleted stays in my trash, and nothing f
       == CommandResult { stdout }
   })
 }
+
+test "a keyword keeps the address and the form data that it searches with" with scenarios {
+  with_exports(() => {
+    write_file("new.html", list_of([
+      `<A HREF="https://find.example/?q=%25s">Search</A>`,
+      `<A HREF="https://words.example/find" SHORTCUTURL="d">Dictionary</A>`,
+      `<A HREF="https://maps.example/go" SHORTCUTURL="m">Maps</A>`,
+      `<A HREF="javascript:go(&#x27;%25s&#x27;)">Go</A>`,
+      `<A HREF="https://shop.example/?q=%25s" SHORTCUTURL="a">Shop</A>`,
+    ]))
+    write_file("old.html", list_of([
+      `<A HREF="https://find.example/?q=%s&amp;utm_source=ff" SHORTCUTURL="s">Search</A>`,
+      `<A HREF="https://words.example/find" SHORTCUTURL="t" POST_DATA="mode=t&amp;q=%s">Thesaurus</A>`,
+      `<A HREF="https://maps.example/go" SHORTCUTURL="m" POST_DATA="q=%s">Maps</A>`,
+      `<A HREF="javascript:go(&#x27;%s&#x27;)" SHORTCUTURL="g">Go</A>`,
+      `<A HREF="https://shop.example/?q=%s" SHORTCUTURL="b">Shop</A>`,
+    ]))
+    stdout = """
+      Read 10 links from 2 exports, kept 5, and folded away 5 duplicates.
+
+      Keywords dropped:
+        https://words.example/find keeps "d" and loses "t"
+        https://shop.example/?q=%25s keeps "a" and loses "b"
+
+      Duplicates:
+        https://find.example/?q=%s&utm_source=ff "Search" (no date) is now in /
+          kept   new.html:/: https://find.example/?q=%25s "Search" (no date)
+          folded old.html:/: https://find.example/?q=%s&utm_source=ff "Search" (no date)
+        https://words.example/find "Dictionary" (no date) is now in /
+          kept   new.html:/: https://words.example/find "Dictionary" (no date)
+          folded old.html:/: https://words.example/find "Thesaurus" (no date)
+        https://maps.example/go "Maps" (no date) is now in /
+          kept   new.html:/: https://maps.example/go "Maps" (no date)
+          folded old.html:/: https://maps.example/go "Maps" (no date)
+        javascript:go('%s') "Go" (no date) is now in /
+          kept   new.html:/: javascript:go('%25s') "Go" (no date)
+          folded old.html:/: javascript:go('%s') "Go" (no date)
+        https://shop.example/?q=%25s "Shop" (no date) is now in /
+          kept   new.html:/: https://shop.example/?q=%25s "Shop" (no date)
+          folded old.html:/: https://shop.example/?q=%s "Shop" (no date)
+
+      """
+    expect run_command("new.html old.html --out merged.html") == CommandResult { stdout }
+    expect saved_tree("merged.html") == reader.read_tree(list_of([
+      `<A HREF="https://find.example/?q=%s&amp;utm_source=ff" SHORTCUTURL="s">Search</A>`,
+      `<A HREF="https://words.example/find" SHORTCUTURL="d">Dictionary</A>`,
+      `<A HREF="https://maps.example/go" SHORTCUTURL="m" POST_DATA="q=%s">Maps</A>`,
+      `<A HREF="javascript:go('%s')" SHORTCUTURL="g">Go</A>`,
+      `<A HREF="https://shop.example/?q=%25s" SHORTCUTURL="a">Shop</A>`,
+    ]))
+  })
+}
+
+fn saved_tree(name: Str) -> Tree { reader.read_tree(read_file(name) else "") }
