@@ -29,7 +29,7 @@
 - A live bookmark with no site becomes a link to its feed. An anchor with neither isn't a link, and its title and description are dropped. Separators, and markup inside titles, are dropped, and runs of spaces in a title become one.
 - An unescaped anchor in a description is a bookmark. In a folder's description it also ends the folder, whose contents then move up a level.
 - A date that's missing, zero, negative or not a number counts as unknown. One that would be after the year 5138 is taken to be in milliseconds or microseconds.
-- The descriptions and tags of all copies are pooled. A description, whether a link's or a folder's, is left out if one other copy's, earlier or later, has all of it as whole lines in a row. Of equal ones, the first stays. Any other attribute, such as an icon or a keyword, keeps its first value that isn't empty. A folder keeps its earliest date too.
+- The descriptions and tags of all copies are pooled. A description, whether a link's or a folder's, is left out if one other copy's, earlier or later, has all of it as whole lines in a row. Of equal ones, the first stays. An attribute with no rule of its own, such as an icon, keeps its first value that isn't empty. So does the POST_DATA of a link that has no keyword. A folder keeps its earliest date too.
 - `http` and `https`, `www.`, a trailing slash, a fragment and the order of parameters all make a different address.
 - A line under "Keywords dropped" has the address as it's saved. A tag with several SHORTCUTURLs has several keywords. One on a folder, or on an anchor with no address, isn't a keyword, and the report doesn't mention dropping it.
 - A web address that a browser would have to repair has to match exactly: one with no host, or with a backslash, a tab or a line break before its query.

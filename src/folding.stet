@@ -17,12 +17,32 @@ pub fn fold_links(copies: [Link]) -> Link {
 
   cleanest = copies.first_where(link => not link.address.is_tracked) else copies[0]
   details = fold_details(copies.map(link => link.details), titles.most_useful(copies))
-  Link { address: cleanest.address, details: with_first_keyword(details, copies) }
+  with_first_search(Link { address: cleanest.address, details }, copies)
 }
 
-fn with_first_keyword(take details: Details, copies: [Link]) -> Details {
-  if all_keywords(copies) is [kept, ..] { details.attributes[keyword_attribute] = kept }
-  details
+// A keyword only works with what its own copies have: a slot in the address for the words that are
+// typed, or a form to post them in.
+fn with_first_search(take link: Link, copies: [Link]) -> Link {
+  [keyword, ..] = all_keywords(copies) else return link
+  link.details.attributes[keyword_attribute] = keyword
+
+  searches = copies.filter(each => all_keywords([each]).has(keyword))
+  if searches.first_where(each => has_slot(each)) is some(search) { link.address = search.address }
+
+  forms = searches.filter_map(each => copy each.details.attributes.get(form_attribute))
+  if forms.first_where(form => not form.is_empty()) is some(form) {
+    link.details.attributes[form_attribute] = form
+  } else {
+    link.details.attributes.retain((name, _) => name != form_attribute)
+  }
+
+  link
+}
+
+const form_attribute = "post_data"
+
+fn has_slot(link: Link) -> Bool {
+  link.address.written.contains("%s") or link.address.written.contains("%S")
 }
 
 // Each different keyword that the copies have, in order. The link only keeps the first.
