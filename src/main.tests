@@ -884,3 +884,46 @@ test "a keyword keeps the address and the form data that it searches with" with 
 }
 
 fn saved_tree(name: Str) -> Tree { reader.read_tree(read_file(name) else "") }
+
+test "a live bookmark keeps the feed that goes with its title, and the report has the others"
+    with scenarios {
+  with_exports(() => {
+    (news, blog) = ("https://news.example/", "https://blog.example/")
+    write_file("new.html", list_of([
+      "<A HREF='{news}' FEEDURL='{news}world.xml' SHORTCUTURL='n'>World news</A>",
+      "<A HREF='{news}' FEEDURL='{news}football.xml'>Football results</A>",
+      "<A HREF='{blog}'>A blog about bread</A>",
+    ]))
+    write_file("old.html", list_of([
+      "<A HREF='{news}' FEEDURL='{news}world.xml' SHORTCUTURL='news'>World news</A>",
+      "<A HREF='{blog}' FEEDURL='{blog}posts.xml'>Posts</A>",
+      "<A HREF='{blog}' FEEDURL='{blog}comments.xml'>Comments</A>",
+    ]))
+    stdout = """
+      Read 6 links from 2 exports, kept 2, and folded away 4 duplicates.
+
+      Keywords dropped:
+        https://news.example/ keeps "n" and loses "news"
+
+      Feeds dropped:
+        https://news.example/ keeps "https://news.example/football.xml" and loses "https://news.example/world.xml"
+        https://blog.example/ keeps "https://blog.example/posts.xml" and loses "https://blog.example/comments.xml"
+
+      Duplicates:
+        https://news.example/ "Football results" (no date) is now in /
+          kept   new.html:/: https://news.example/ "World news" (no date)
+          folded new.html:/: https://news.example/ "Football results" (no date)
+          folded old.html:/: https://news.example/ "World news" (no date)
+        https://blog.example/ "A blog about bread" (no date) is now in /
+          kept   new.html:/: https://blog.example/ "A blog about bread" (no date)
+          folded old.html:/: https://blog.example/ "Posts" (no date)
+          folded old.html:/: https://blog.example/ "Comments" (no date)
+
+      """
+    expect run_command("new.html old.html --out merged.html") == CommandResult { stdout }
+    expect saved_tree("merged.html") == reader.read_tree(list_of([
+      "<A HREF='{news}' FEEDURL='{news}football.xml' SHORTCUTURL='n'>Football results</A>",
+      "<A HREF='{blog}' FEEDURL='{blog}posts.xml'>A blog about bread</A>",
+    ]))
+  })
+}
