@@ -254,6 +254,62 @@ test "every keyword is either saved or reported, once" (exports: List<List<Short
     == if expected == "" { "" } else { "\nKeywords dropped:\n{expected}" }
 }
 
+table Feed | address: Str {
+  empty    | ""
+  world    | "http://x.org/world"
+  respelt  | "http://X.org/world"
+  football | "http://x.org/football"
+}
+
+type Feeds = List<Feed> where it.size <= 2
+data LiveBookmark { is_news: Bool, title: generated.Title, feeds: Feeds }
+
+fn LiveBookmark.site(self) -> Str {
+  if @is_news { "http://news.org/" } else { "http://blog.org/" }
+}
+
+fn LiveBookmark.html(self) -> Text {
+  attributes = @feeds.map(feed => " FEEDURL='{feed.address}'").join("")
+  "<DT><A HREF='{@site()}'{attributes}>{@title.text}</A>"
+}
+
+fn feeds_in(copies: [LiveBookmark]) -> List<Text> {
+  feeds = copies.flat_map(each => each.feeds.filter(feed => feed != :empty))
+  Set.of(feeds).keys().map(feed => Text(feed.address))
+}
+
+test "a link is saved with its title's feed, and every other feed is reported, once" (
+  exports: List<List<LiveBookmark>>,
+  keep_first: Bool,
+) {
+  var found = Collection()
+  for export in exports {
+    found.add("export", reader.read_tree("<DL>{export.map(each => each.html()).join("")}</DL>"))
+  }
+
+  plan = make_plan(found, keep_first)
+  var saved = Map<Text, bookmarks.Details>()
+  for entry in reader.read_tree(writer.write_tree(plan.entries)).entries {
+    if entry.item is :link(link) { saved[link.address.written] = link.details }
+  }
+
+  var expected = List<Text>()
+  for _, copies in exports.flatten().group_by(each => each.is_news) {
+    site = copies[0].site()
+    titled = copies.filter(each => each.title.text == saved[site].title)
+    kept = saved[site].attributes.get("feedurl") else ""
+    expect kept == ((feeds_in(titled) + feeds_in(copies)).first() else "")
+
+    for feed in feeds_in(copies) {
+      if feed != kept {
+        expected.push("{site} keeps \"{kept}\" and loses \"{feed}\"")
+      }
+    }
+  }
+
+  expect lines_under("Feeds dropped", describe(found, plan)) == expected
+}
+
 test "the links added are listed in the order that they were read, and only on request" {
   exports = ["Food[ a ]", "c?gclid=1@86400 Food[ b|Pie a ]", "Work[ c|Rota ]"]
   expect lines_under("Links added", report_on(exports, keep_first: true)) == [
