@@ -18,6 +18,7 @@
 12. `--sort` changes nothing but order. The saved file has the same folders and links, with the same homes, titles, dates and other details, and the report is the same, word for word.
 13. Without `--sort`, none of its rules touches the result or the report.
 14. A link that any export has outside the trash is saved outside it, unless `--keep-first` keeps it there.
+15. Every feed of every link is saved or reported.
 
 ## Other rules
 - A file has to have the bookmark doctype or a DL list, so an empty one is refused. Missing and extra list tags are tolerated, so a file that's cut off between two tags is read as far as it goes, with a warning. A `</DL>` with no list open closes nothing. An export with no outer list, such as Safari's, gets no warning if it's cut between two of its top folders.
@@ -31,7 +32,7 @@
 - A date that's missing, zero, negative or not a number counts as unknown. One that would be after the year 5138 is taken to be in milliseconds or microseconds.
 - The descriptions and tags of all copies are pooled. A description, whether a link's or a folder's, is left out if one other copy's, earlier or later, has all of it as whole lines in a row. Of equal ones, the first stays. An attribute with no rule of its own, such as an icon, keeps its first value that isn't empty. So does the POST_DATA of a link that has no keyword. A folder keeps its earliest date too.
 - `http` and `https`, `www.`, a trailing slash, a fragment and the order of parameters all make a different address.
-- A line under "Keywords dropped" has the address as it's saved. A tag with several SHORTCUTURLs has several keywords. One on a folder, or on an anchor with no address, isn't a keyword, and the report doesn't mention dropping it.
+- A line under "Keywords dropped" or "Feeds dropped" has the address as it's saved. A tag with several SHORTCUTURLs has several keywords, and one with several FEEDURLs has several feeds. A SHORTCUTURL on a folder, or on an anchor with no address, isn't a keyword, and the report doesn't mention dropping it.
 - A web address that a browser would have to repair has to match exactly: one with no host, or with a backslash, a tab or a line break before its query.
 - A tracking parameter's name has to match in case. One whose value has a semicolon isn't ignored, since another parameter may follow that.
 - Folder names are compared without regard to case, and two folders of one name in one place become one, even within an export. So do two toolbars. That holds with `--keep-first` too, and their items are then in the order that they were read.

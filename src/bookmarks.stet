@@ -14,11 +14,24 @@ pub data Details {
 }
 
 pub const keyword_attribute = "shortcuturl"
+pub const feed_attribute = "feedurl"
 
 pub data Link {
   address: Address,
   details: Details,
-  extra_keywords: List<Text> = [],  // Any that its tag has after the one in its details.
+  repeats: List<Attribute> = [],  // Any that its tag gives again, after those in its details.
+}
+
+pub data Attribute { name: Text, value: Text }
+
+// Each value that its tag gives an attribute, in order, unless it's empty.
+pub fn Link.values_of(self, name: Str) -> List<Text> {
+  var values: List<Text> = [@details.attributes.get(name) else ""]
+  for each in @repeats {
+    if each.name == name { values.push(each.value) }
+  }
+
+  values.filter(value => not value.is_empty())
 }
 
 pub type Item = folder(Details) | link(Link)

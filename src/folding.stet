@@ -1,5 +1,5 @@
 // Folds the copies of a link, or of a folder, into one.
-import ./bookmarks { Date, Details, Link, keyword_attribute }
+import ./bookmarks { Date, Details, Link, feed_attribute, keyword_attribute }
 import ./titles
 
 // Any date at all counts as earlier than none.
@@ -16,21 +16,28 @@ pub fn fold_links(copies: [Link]) -> Link {
   claim any each in copies { each.details.title == result.details.title }
 
   cleanest = copies.first_where(link => not link.address.is_tracked) else copies[0]
-  details = fold_details(copies.map(link => link.details), titles.most_useful(copies))
+  var details = fold_details(copies.map(link => link.details), titles.most_useful(copies))
+  choose_feed(edit details, copies)
   with_first_search(Link { address: cleanest.address, details }, copies)
+}
+
+// A live bookmark's title names its feed, so the feed has to be chosen again if the title changes.
+pub fn choose_feed(edit details: Details, copies: [Link]) {
+  [first, ..] = all_values(copies, feed_attribute) else return
+  titled = copies.filter(each => each.details.title == details.title)
+  details.attributes[feed_attribute] = all_values(titled, feed_attribute).first() else first
 }
 
 // A keyword only works with what its own copies have: a slot in the address for the words that are
 // typed, or a form to post them in.
 fn with_first_search(take link: Link, copies: [Link]) -> Link {
-  [keyword, ..] = all_keywords(copies) else return link
+  [keyword, ..] = all_values(copies, keyword_attribute) else return link
   link.details.attributes[keyword_attribute] = keyword
 
-  searches = copies.filter(each => all_keywords([each]).has(keyword))
+  searches = copies.filter(each => each.values_of(keyword_attribute).has(keyword))
   if searches.first_where(each => has_slot(each)) is some(search) { link.address = search.address }
 
-  forms = searches.filter_map(each => copy each.details.attributes.get(form_attribute))
-  if forms.first_where(form => not form.is_empty()) is some(form) {
+  if all_values(searches, form_attribute) is [form, ..] {
     link.details.attributes[form_attribute] = form
   } else {
     link.details.attributes.retain((name, _) => name != form_attribute)
@@ -45,15 +52,9 @@ fn has_slot(link: Link) -> Bool {
   link.address.written.contains("%s") or link.address.written.contains("%S")
 }
 
-// Each different keyword that the copies have, in order. The link only keeps the first.
-pub fn all_keywords(copies: [Link]) -> List<Text> {
-  var keywords = Set<Text>()
-  for link in copies {
-    if link.details.attributes.get(keyword_attribute) is some(keyword) { keywords.add(keyword) }
-    keywords.extend(link.extra_keywords)
-  }
-
-  keywords.keys().filter(keyword => not keyword.is_empty())
+// Each different value that the copies give an attribute, in order.
+pub fn all_values(copies: [Link], name: Str) -> List<Text> {
+  Set.of(copies.flat_map(link => link.values_of(name))).keys()
 }
 
 pub fn fold_details(copies: [Details], title: Str) -> Details {

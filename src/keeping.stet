@@ -1,6 +1,7 @@
 // With --keep-first, the first export's links stay as it has them.
 import ./collection { Collection }
 import ./folders { Folders, merge_folders }
+import ./folding
 import ./homes { Rank, rank_folders }
 import ./plan { Choice, are_same_links, is_from_its_copies, prefers_first_export }
 import ./roles { role_of }
@@ -52,5 +53,6 @@ fn keep_link(edit choice: Choice, places: [Place], folders: Folders) {
   // Titles on the toolbar are shortened on purpose, even to nothing.
   if not places[staying.origin.parent].is_off_toolbar or titles.has_real_title(staying.link) {
     choice.link.details.title = staying.link.details.title
+    folding.choose_feed(edit choice.link.details, choice.copies.map(each => each.link))
   }
 }

@@ -3,7 +3,7 @@
 // The format never closes its DT, DD and P tags, and browsers disagree on where they go. So only DL
 // sets the nesting: a list belongs to the folder heading just before it, if there is one.
 import ./addresses { Address }
-import ./bookmarks { Date, Details, Entry, Item, Link, Tree, keyword_attribute }
+import ./bookmarks { Attribute, Date, Details, Entry, Item, Link, Tree }
 import ./tokens { Tag, Token, Tokenizer }
 
 pub data NotAnExport {}
@@ -136,7 +136,7 @@ type Field = title | description
 type Draft {
   address: Address?,
   details: Details,
-  extra_keywords: List<Text> = [],
+  repeats: List<Attribute> = [],
   open_field: Field? = :title,
   has_row_ended: Bool = false,  // A folder may still get its list, but any more text is another's.
 }
@@ -169,7 +169,7 @@ fn Builder.start_tag(edit self, tag: Tag) {
     "a" => {
       address = address_of(tag) else return
       @finish_item()
-      @draft = Draft { address, details: details_of(tag), extra_keywords: extra_keywords_of(tag) }
+      @draft = Draft { address, details: details_of(tag), repeats: repeats_in(tag) }
     }
     "dl" => {
       follows_heading = @draft is some(draft) and draft.address is none
@@ -221,7 +221,7 @@ fn Builder.finish_item(edit self) {
   }
 
   item: Item = if draft.address is some(address) {
-    :link(Link { address, details, extra_keywords: draft.extra_keywords })
+    :link(Link { address, details, repeats: draft.repeats })
   } else {
     :folder(details)
   }
@@ -247,8 +247,13 @@ fn details_of(tag: Tag) -> Details {
   }
 }
 
-fn extra_keywords_of(anchor: Tag) -> List<Text> {
-  anchor.attributes.filter((key, _) => key.strip_prefix(keyword_attribute)?.get(0) == ' ').values()
+fn repeats_in(anchor: Tag) -> List<Attribute> {
+  var repeats = List<Attribute>()
+  for key, value in anchor.attributes {
+    if key.cut(' ') is (name, some(_)) { repeats.push(Attribute { name, value }) }
+  }
+
+  repeats
 }
 
 fn is_other_attribute(name: Str) -> Bool {

@@ -1,7 +1,7 @@
 // Tells the user what the merge did.
 import printf
 import time
-import ./bookmarks { Link }
+import ./bookmarks { Link, feed_attribute, keyword_attribute }
 import ./collection { Collection, top_level }
 import ./folding
 import ./plan { Choice, Plan, make_plan }
@@ -13,7 +13,11 @@ pub fn describe(found: Collection, plan: Plan) -> Text {
     + section("Folders whose links followed the rest", followed_folders(plan))
     + section("Folders left out because everything in them moved", emptied_folders(plan))
     + section("Links added", added_links(plan))
-    + section("Keywords dropped", plan.choices.flat_map(choice => dropped_keywords(choice)))
+    + section(
+      "Keywords dropped",
+      plan.choices.flat_map(choice => dropped(choice, keyword_attribute)),
+    )
+    + section("Feeds dropped", plan.choices.flat_map(choice => dropped(choice, feed_attribute)))
     + section("Duplicates", plan.choices.flat_map(choice => duplicates(found, plan, choice)))
 
   // Titles come from web pages, so they mustn't be able to control a terminal or forge a line.
@@ -89,10 +93,12 @@ fn added_links(plan: Plan) -> List<Text> {
   lines
 }
 
-fn dropped_keywords(choice: Choice) -> List<Text> {
-  keywords = folding.all_keywords(choice.copies.map(each => each.link))
-  kept = keywords.first() else return []
-  keywords[1..].map(lost => "{choice.link.address.written} keeps \"{kept}\" and loses \"{lost}\"")
+// A line for each value of an attribute that the link's copies had, but for the one that's saved.
+fn dropped(choice: Choice, attribute: Str) -> List<Text> {
+  kept = choice.link.details.attributes.get(attribute) else return []
+  folding.all_values(choice.copies.map(each => each.link), attribute)
+    .filter(value => value != kept)
+    .map(lost => "{choice.link.address.written} keeps \"{kept}\" and loses \"{lost}\"")
 }
 
 fn duplicates(found: Collection, plan: Plan, choice: Choice) -> List<Text> {
