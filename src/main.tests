@@ -927,3 +927,27 @@ test "a live bookmark keeps the feed that goes with its title, and the report ha
     ]))
   })
 }
+
+test "a description keeps its words and its lines, whatever markup it has" with scenarios {
+  with_exports(() => {
+    write_file("new.html", list_of([
+      `<A HREF=a>A</A><DD>See <a href="https://b.example/">this</a> first. Code 4711.`,
+      "<A HREF=c>C</A><DD>above<hr>below",
+      "<A HREF=d>D</A><DD>Serves 4<p>2 eggs</p><p>Flour</p>",
+      "<A HREF=e>E</A><DD>Serves 4&#13;2 eggs",
+      "<A HREF=f>F</A><DD>Serves 4\r2 eggs",
+      "<A HREF=g>G</A><DD>Serves 4<DD>2 eggs",
+    ]))
+    stdout = "Read 7 links from 1 export, kept 7, and folded away 0 duplicates.\n"
+    expect run_command("new.html --out merged.html") == CommandResult { stdout }
+    expect saved_tree("merged.html") == reader.read_tree(list_of([
+      "<A HREF=a>A</A><DD>See this first. Code 4711.",
+      `<A HREF="https://b.example/">this</A>`,
+      "<A HREF=c>C</A><DD>above\nbelow",
+      "<A HREF=d>D</A><DD>Serves 4\n2 eggs\nFlour",
+      "<A HREF=e>E</A><DD>Serves 4\n2 eggs",
+      "<A HREF=f>F</A><DD>Serves 4\n2 eggs",
+      "<A HREF=g>G</A><DD>Serves 4\n2 eggs",
+    ]))
+  })
+}
