@@ -163,6 +163,76 @@ test "each item has the title and the description of its own row" (rows: List<(R
   expect items.map(details => (copy details.title, copy details.description)) == expected
 }
 
+// Markup around a word of a description, and what a reader sees before and after that word.
+table Markup   | open: Str           | close: Str            | before: Str | after: Str {
+  plain        | " "                 | ""                    | " "         | ""
+  bold         | " <b>"              | "</b>"                | " "         | ""
+  link         | " <a href=b>"       | "</a>"                | " "         | ""
+  open_link    | " <a href=b>"       | ""                    | " "         | ""
+  target       | " <a name=n>"       | "</a>"                | " "         | ""
+  no_address   | ` <a href="">`      | "</a>"                | " "         | ""
+  line_feed    | "\n"                | ""                    | "\n"        | ""
+  raw_cr       | "\r"                | ""                    | "\n"        | ""
+  escaped_cr   | "&#13;"             | ""                    | "\n"        | ""
+  cr_lf        | "\r\n"              | ""                    | "\n"        | ""
+  line_break   | "<br>"              | ""                    | "\n"        | ""
+  closed_break | "<br/>"             | ""                    | "\n"        | ""
+  end_break    | "</br>"             | ""                    | "\n"        | ""
+  rule         | "\n  <HR>\n  "      | ""                    | "\n"        | ""
+  second_note  | "\n  <DD>"          | ""                    | "\n"        | ""
+  closed_note  | "</DD>\n<DD>"       | ""                    | "\n"        | ""
+  paragraph    | "<p>"               | "</p>"                | "\n"        | "\n"
+  quotation    | "<div><blockquote>" | "</blockquote></div>" | "\n"        | "\n"
+  list_item    | "<ul>\n  <li>"      | "</li>\n</ul>"        | "\n"        | "\n"
+  linked_item  | "<li><a href=b>"    | "</a></li>"           | "\n"        | "\n"
+  cell         | "<td>"              | "</td>"               | "\n"        | "\n"
+  top_heading  | "<h1>"              | "</h1>"               | "\n"        | "\n"
+  heading      | "<h3>"              | "</h3>"               | "\n"        | "\n"
+  term         | "<dl><dt>"          | "</dt></dl>"          | "\n"        | "\n"
+  definition   | "<dl><dd>"          | "</dd></dl>"          | "\n"        | "\n"
+}
+
+fn Markup.is_link(self) -> Bool { self is :link | :open_link | :linked_item }
+
+// What may follow a description, with no part in it.
+table Sequel  | html: Str {
+  nothing     | ""
+  row         | "\n<DT><A HREF=c>Next</A><DD>Its own"
+  separator   | "\n<HR>\n<DT><A HREF=c>Next</A>"
+  folder      | "\n<DT><H3>Next</H3><DL></DL>"
+  bare_row    | "</DD><A HREF=c>Next</A><DD>Its own"
+  bare_folder | "\n<H3>Next</H3><DD>Its own<DL></DL>"
+  list        | "\n<DL><p>\n<DT><A HREF=c>Next</A></DL>"
+  bare_list   | "\n<DL><A HREF=c>Next</A></DL>"
+  list_end    | "\n</DL>stray"
+  note_end    | "</DD>stray"
+}
+
+test "a link's description has each of its words, on its own line, and no others" (
+  markups: List<Markup>,
+  sequel: Sequel,
+) {
+  // The export's own list makes a folder of the heading before it.
+  if sequel is :list | :bare_list and markups.has(:heading) { return }
+
+  var html = "<DL><DT><A HREF=a>A</A>\n<DD>first", expected = "first", pending = ""
+  for at, markup in markups {
+    html.add("{markup.open}word{at}{markup.close}")
+    expected.add("{if pending == "" { markup.before } else { pending }}word{at}")
+    pending = markup.after
+  }
+
+  links = read_tree(html + sequel.html).entries.filter_map(entry => {
+    if entry.item is :link(link) { some(link) } else { none }
+  })
+
+  expect links[0].details.description == expected
+  inner = links.filter(link => link.address.written == "b")
+  expect inner.size == markups.count(markup => markup.is_link())
+  expect inner.all(link => link.details.title.starts_with("word"))
+  expect inner.all(link => link.details.description == "")
+}
+
 // What a program that doesn't escape its titles might leave in one.
 table Hazard   | html: Str {
   comment      | "<!--"
