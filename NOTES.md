@@ -19,6 +19,7 @@
 13. Without `--sort`, none of its rules touches the result or the report.
 14. A link that any export has outside the trash is saved outside it, unless `--keep-first` keeps it there.
 15. Every feed of every link is saved or reported.
+16. No word of a link's description is lost, or joined to one from another line.
 
 ## Other rules
 - A file has to have the bookmark doctype or a DL list, so an empty one is refused. Missing and extra list tags are tolerated, so a file that's cut off between two tags is read as far as it goes, with a warning. A `</DL>` with no list open closes nothing. An export with no outer list, such as Safari's, gets no warning if it's cut between two of its top folders.
@@ -28,7 +29,9 @@
 - If a file has more `<A` tags than html.parser found, for any other reason, the run stops too, but names no line.
 - An export with a byte-order mark is read as that says, in UTF-8 or UTF-16. Any other is read as UTF-8, or else in the encoding that it declares, as browsers take that name: ISO-8859-1 means Windows-1252. No encoding is guessed. The output is UTF-8.
 - A live bookmark with no site becomes a link to its feed. An anchor with neither isn't a link, and its title and description are dropped. Separators, and markup inside titles, are dropped, and runs of spaces in a title become one.
-- An unescaped anchor in a description is a bookmark. In a folder's description it also ends the folder, whose contents then move up a level.
+- A description runs to the next `<DT>`, to a list of bookmarks or the end of one, or to a `</DD>` with no `<DD>` next. A link's description may have a DL of its own, whose terms begin with words. So in an export with no `<DT>`s, the links after an unclosed description are taken to be in it, along with their descriptions.
+- An unescaped anchor in a description is a bookmark, and an `<h3>` is a folder. In a folder's description either one also ends the folder, whose contents then move up a level or go to the new folder. An `<h3>` that has a list of bookmarks isn't a part of the description.
+- A table's cells start lines, as blocks do. Spaces and blank lines next to a block's tag are dropped, and others are kept.
 - A date that's missing, zero, negative or not a number counts as unknown. One that would be after the year 5138 is taken to be in milliseconds or microseconds.
 - The descriptions and tags of all copies are pooled. A description, whether a link's or a folder's, is left out if one other copy's, earlier or later, has all of it as whole lines in a row. Of equal ones, the first stays. An attribute with no rule of its own, such as an icon, keeps its first value that isn't empty. So does the POST_DATA of a link that has no keyword. A folder keeps its earliest date too.
 - `http` and `https`, `www.`, a trailing slash, a fragment and the order of parameters all make a different address.

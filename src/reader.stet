@@ -4,6 +4,7 @@
 // sets the nesting: a list belongs to the folder heading just before it, if there is one.
 import ./addresses { Address }
 import ./bookmarks { Attribute, Date, Details, Entry, Item, Link, Tree }
+import ./descriptions
 import ./tokens { Tag, Token, Tokenizer }
 
 pub data NotAnExport {}
@@ -99,13 +100,20 @@ fn build_tree(all_tokens: [Token]) -> Tree {
   claim sightings_in(result.entries) == all_tokens.filter_map(token => sighting_in(token))
   claim result.may_be_cut_off == is_unfinished(all_tokens)
 
-  var builder = Builder {}
+  var builder = Builder {}, description_end = 0
   for at, token in all_tokens {
     invariant builder.sightings() == all_tokens[..at].filter_map(each => sighting_in(each))
     invariant builder.outer_depths.size == open_lists(all_tokens[..at])
 
+    // A description is read ahead, in one piece. The links and folders in it are still built.
+    is_in_description = at < description_end
     match token {
-      :start(tag) => builder.start_tag(tag)
+      :start(tag) => {
+        builder.start_tag(tag, is_in_description)
+        if tag.name == "dd" and not is_in_description {
+          description_end = at + builder.read_description(all_tokens[at..])
+        }
+      }
       :end(name) => builder.end_tag(name)
       :text(text) => builder.add_text(text)
       :doctype(_) => {}
@@ -130,14 +138,12 @@ fn marks_an_export(token: Token) -> Bool {
   }
 }
 
-type Field = title | description
-
 // A folder or a link whose text is still being read.
 type Draft {
   address: Address?,
   details: Details,
   repeats: List<Attribute> = [],
-  open_field: Field? = :title,
+  is_title_open: Bool = true,
   has_row_ended: Bool = false,  // A folder may still get its list, but any more text is another's.
 }
 
@@ -157,7 +163,7 @@ spec fn Builder.sightings(self) -> [Sighting] {
   }
 }
 
-fn Builder.start_tag(edit self, tag: Tag) {
+fn Builder.start_tag(edit self, tag: Tag, is_in_description: Bool) {
   claim @sightings()
     == (old self).sightings() + if sighting_in(:start(tag)) is some(link) { [link] } else { [] }
 
@@ -177,17 +183,17 @@ fn Builder.start_tag(edit self, tag: Tag) {
       @outer_depths.push(@depth)
       if follows_heading { @depth += 1 }
     }
-    "dd" => @open_field(:description)
+    "dd" => @close_title()
     "dt" => if edit @draft is some(draft) { draft.has_row_ended = true }
     "br" => @add_text("\n")
-    "hr" | "h1" => @finish_item()
+    "hr" | "h1" => if is_in_description { @close_title() } else { @finish_item() }
     else => {}
   }
 }
 
 fn Builder.end_tag(edit self, name: Str) {
   match name {
-    "a" | "h3" | "dd" => @open_field(none)
+    "a" | "h3" | "dd" => @close_title()
     "dl" => {
       @finish_item()
       if @outer_depths.pop() is some(outer) { @depth = outer }
@@ -196,18 +202,23 @@ fn Builder.end_tag(edit self, name: Str) {
   }
 }
 
-fn Builder.open_field(edit self, field: Field?) {
-  if edit @draft is some(draft) { draft.open_field = field }
+fn Builder.close_title(edit self) {
+  if edit @draft is some(draft) { draft.is_title_open = false }
 }
 
 fn Builder.add_text(edit self, text: Str) {
   edit draft = @draft else return
-  if draft.has_row_ended { return }
-  field = draft.open_field else return
-  match field {
-    :title => draft.details.title.add(text)
-    :description => draft.details.description.add(text)
-  }
+  if draft.is_title_open and not draft.has_row_ended { draft.details.title.add(text) }
+}
+
+// Takes the tokens from a DD on, and returns how many of them were the draft's description.
+fn Builder.read_description(edit self, rest: [Token]) -> Size {
+  edit draft = @draft else return 0
+  if draft.has_row_ended { return 0 }
+
+  size = descriptions.extent(rest, is_of_folder: draft.address is none)
+  draft.details.description.add("\n{descriptions.text_of(rest[..size])}")
+  size
 }
 
 fn Builder.finish_item(edit self) {
@@ -217,7 +228,7 @@ fn Builder.finish_item(edit self) {
   details = Details {
     ..draft.details,
     title: draft.details.title.words().list().join(" "),
-    description: draft.details.description.replace("\r", "").trim(),
+    description: draft.details.description.trim(),
   }
 
   item: Item = if draft.address is some(address) {

@@ -28,7 +28,7 @@ test "an export's names, dates, descriptions and attributes are read" {
   details = Details {
     title: "Fish & chips",
     added: 20,
-    description: "Line one\nline two",
+    description: "Line one\nline two\nstray",
     attributes: Map.of_pairs([("tags", "x,y")]),
   }
 
@@ -145,13 +145,20 @@ table RowKind | start: Str         | end: Str | is_kept: Bool {
 }
 
 test "each item has the title and the description of its own row" (rows: List<(RowKind, Bool)>) {
-  var html = "<DL>", expected = List<(Text, Text)>()
+  var html = "<DL>", expected = List<(Text, Text)>(), is_in_note = false
   for at, row in rows {
     (kind, has_note) = row
     html.add("{kind.start}title {at}{kind.end}\n")
     if has_note { html.add("<DD>note {at}\n") }
     if kind.is_kept {
       expected.push(("title {at}", if has_note { "note {at}" } else { "" }))
+    }
+
+    // In a description, a rule only starts a line.
+    if kind is :separator and is_in_note {
+      expected[expected.size - 1].1.add("\ntitle {at}{if has_note { "\nnote {at}" } else { "" }}")
+    } else {
+      is_in_note = kind.is_kept and has_note
     }
   }
 
@@ -231,6 +238,46 @@ test "a link's description has each of its words, on its own line, and no others
   expect inner.size == markups.count(markup => markup.is_link())
   expect inner.all(link => link.details.title.starts_with("word"))
   expect inner.all(link => link.details.description == "")
+}
+
+fn description_of(entry: Entry) -> Text {
+  match entry.item {
+    :link(link) => link.details.description
+    :folder(details) => details.description
+  }
+}
+
+test "a description keeps its own blank lines and spaces, except around a block" {
+  (html, expected) = each(
+    ("a\n\n  b", "a\n\n  b"),
+    ("a<br><br>b<br/><br/>c", "a\n\nb\n\nc"),
+    ("a\r\rb\r\n\r\nc&#13;&#10;d", "a\n\nb\n\nc\nd"),
+    ("a<br>\n<p></p>\n<p> b </p>", "a\nb"),
+    ("<b>S</b>erves 4", "Serves 4"),
+    ("a</DD><p><DD>b", "a\nb"),
+  )
+  expect description_of(read_tree("<DL><DT><A HREF=a>A</A><DD>{html}</DL>").entries[0]) == expected
+}
+
+test "a folder's description is read in the same way, and a link in it still ends the folder" {
+  (html, description, expected) = each(
+    ("above<hr>below<p>more\rlast", "above\nbelow\nmore\nlast", "F[ a ]"),
+    ("See <a name=n>this</a> first", "See this first", "F[ a ]"),
+    ("See <a href=b>this</a> first", "See this first", "F[ ] b a"),
+  )
+  entries = read_tree("<DL><DT><H3>F</H3><DD>{html}<DL><DT><A HREF=a>A</A></DL></DL>").entries
+  expect description_of(entries[0]) == description
+  expect sketch(entries) == expected
+}
+
+test "a heading in a description is only left out of it if it has a list of bookmarks" {
+  (list, description, expected) = each(
+    ("<DL><p><DT><A HREF=b>B</A></DL>", "note", "a F[ b ]"),
+    ("<dl><dt>eggs<dd>two</dl>", "note\nF\neggs\ntwo", "a F[ ]"),
+  )
+  entries = read_tree("<DL><DT><A HREF=a>A</A><DD>note<H3>F</H3>{list}</DL>").entries
+  expect description_of(entries[0]) == description
+  expect sketch(entries) == expected
 }
 
 // What a program that doesn't escape its titles might leave in one.
