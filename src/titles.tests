@@ -55,3 +55,41 @@ test "a title that starts with other words beats the address, whatever follows" 
   title = "{each("See ", "关于")}{each("", address)}{rest}"
   expect most_useful([titled(address, address), titled(address, title)]) == title
 }
+
+table Site  | address: Str                           | host: Str {
+  plain     | "https://food.example/pie"             | "food.example"
+  with_www  | "http://WWW.Food.example/pie"          | "food.example"
+  with_port | "https://food.example:8080/pie"        | "food.example"
+  with_user | "https://me:pass@www.food.example/pie" | "food.example"
+  no_path   | "https://food.example?to=me@x.org/"    | "food.example"
+  fragment  | "https://food.example#pie"             | "food.example"
+  one_word  | "http://intranet/pie"                  | "intranet"
+  accented  | "https://MÜNCHEN.de/pie"               | "münchen.de"
+  numeric   | "http://[::1]:8080/pie"                | "[::1]"
+  not_web   | "ftp://food.example/pie"               | "food.example"
+}
+
+test "no page of the link's site, or of any www site, beats a real title" (site: Site, text: Text) {
+  rest = unicode.words(text).join("")
+  start: Text = each("{site.host}/", "www.{site.host}/", "www.")
+  shown = "{each(start, unicode.upper(start))}{rest}"
+  expect not has_real_title(titled(site.address, shown))
+  expect most_useful([titled(site.address, shown), titled(site.address, "P")]) == "P"
+}
+
+test "a title that has a space, or starts with anything else, is a real one" (site: Site) {
+  title: Text = each(
+    "Node.js/Express",
+    "other.example/pie",
+    "my{site.host}/pie",
+    "{site.host}.uk/pie",
+    "{site.host}/pie is down",
+    "www.{site.host}\u{3000}首页",
+    "wwwhat",
+  )
+  expect has_real_title(titled(site.address, title))
+}
+
+test "an address with no host gives no title the look of one" {
+  expect has_real_title(titled(each("file:///pie", "about:blank", "javascript:go()"), "/r/pie"))
+}
