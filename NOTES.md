@@ -39,7 +39,7 @@
 - A web address that a browser would have to repair has to match exactly: one with no host, or with a backslash, a tab or a line break before its query.
 - A tracking parameter's name has to match in case. One whose value has a semicolon isn't ignored, since another parameter may follow that.
 - Folder names are compared without regard to case, and two folders of one name in one place become one, even within an export. So do two toolbars. That holds with `--keep-first` too, and their items are then in the order that they were read.
-- A title that's some other address is ranked as one that repeats the link's own, since a redirect leaves such titles. So with `--keep-first` it can be replaced too, except on the toolbar.
+- A title that's some other address is ranked as one that repeats the link's own, since a redirect leaves such titles. So with `--keep-first` it can be replaced too, except on the toolbar. A link's host, which a title may begin with, has no user or port, and is compared as it's written: "münchen.de" isn't `xn--mnchen-3ya.de`.
 - PERSONAL_TOOLBAR_FOLDER and UNFILED_BOOKMARKS_FOLDER only mark a folder if their value is `true`, and one with both is a toolbar. A folder for unfiled links is a catch-all, whatever its name.
 - A folder in the trash never becomes one with a folder outside it, even if both are marked as the toolbar, or for unfiled links. Each is saved with its mark. A marked folder that's called "Trash" is the trash.
 - Subfolders of one name under a renamed parent become one, unless one of them is paired elsewhere. If that would put two folders of one export together, the name wins and the pair is withdrawn.

@@ -52,7 +52,9 @@ fn kind_of(link: Link) -> Kind {
   }
 
   is_address = repeats_address(unescaped(title), unescaped(link.address.written))
-  if is_address or is_any_address(title) { :address } else { :descriptive }
+    or is_any_address(title)
+    or is_address_without_scheme(title, link.address.written)
+  if is_address { :address } else { :descriptive }
 }
 
 // A browser shows an address without its escapes.
@@ -72,6 +74,27 @@ fn shortened(address: Str) -> Str { (after_scheme(address) else address).trim_pr
 
 // After a redirect, the title may be another address than the link's own.
 fn is_any_address(title: Str) -> Bool { after_scheme(title) is not none and not title.has(' ') }
+
+// Any other host could be a real title, as "Node.js/Express" is.
+fn is_address_without_scheme(title: Str, address: Str) -> Bool {
+  if title.chars.any(c => c.is_space()) { return false }
+  if title.starts_with("www.") { return true }
+  host = host_of(unicode.lower(address)) else return false
+  title.starts_with("{host.trim_prefix("www.")}/")
+}
+
+const ends_authority = ascii_set(`/\?#`)
+
+// url.parse would refuse an address that has a stray % or isn't ASCII.
+fn host_of(address: Str) -> Text? {
+  rest = try after_scheme(address)
+  authority = rest[..rest.find_in(ends_authority) else rest.size]
+  site = authority.cut_last('@').1 else authority
+
+  // An IPv6 address has colons of its own, in brackets.
+  host = if site.ends_with("]") { site } else { site.cut_last(':').0 }
+  if host.is_empty() { none } else { host }
+}
 
 fn after_scheme(text: Str) -> Str? {
   (scheme, rest) = text.cut_text("://")
