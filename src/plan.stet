@@ -185,7 +185,12 @@ fn choose_all(links: [FoundLink], folders: Folders, ranks: [Rank]) -> List<Choic
   claim every choice in result { is_from_its_copies(choice, folders) }
 
   groups = links.group_by(each => each.link.address.key)
-  groups.values().map(copies => choose(copies, folders, ranks))
+  choices = groups.values().map(copies => choose(copies, folders, ranks))
+  prove choices.size == groups.keys().size
+  prove every at in 0..choices.size { choices[at].link.address.key == groups.keys()[at] }
+  prove choices.map(choice => choice.link.address.key) == groups.keys()
+  prove every each in links { groups.keys().count(key => key == each.link.address.key) == 1 }
+  choices
 }
 
 fn choose(copies: [FoundLink], folders: Folders, ranks: [Rank]) -> Choice {
