@@ -25,8 +25,17 @@ pub type Folders {
   pub readonly pairs: List<Likeness> = [],  // The sources that were paired by their contents.
 }
 
+// Each source is in the trash just if the folder that it became is.
+pub spec fn Folders.keeps_trash_apart(self, sources: [FoundFolder]) -> Bool {
+  every source, id in @id_by_source {
+    id < @all.size and source < sources.size and @all[id].is_in_trash == sources[source].is_in_trash
+  }
+}
+
 // Folders are matched by path, and then by contents.
 pub fn merge_folders(found: Collection) -> Folders {
+  claim result.keeps_trash_apart(found.folders)
+
   by_path = overlay(found.folders, groups_by_role(found.folders))
   var folders = pair_by_contents(found, by_path)
   for edit folder in folders.all {
@@ -54,9 +63,14 @@ const max_withdrawals = 2
 // folder by name. As with a path, such a match beats a pair, so each round withdraws the pairs that
 // clash with one, and adds those that now fit, until nothing changes.
 fn pair_by_contents(found: Collection, by_path: Folders) -> Folders {
+  proved require by_path.keeps_trash_apart(found.folders)
+  claim result.keeps_trash_apart(found.folders)
+
   candidates = alike_folders(found, files_by_source(found, by_path))
   var folders = copy by_path, withdrawals = Map<(Size, Size), Int>()
   loop {
+    invariant folders.keeps_trash_apart(found.folders)
+
     var groups = groups_by_name(found, by_path, folders), pairs = List<Likeness>()
     for pair in folders.pairs {
       if groups.join(pair.first, pair.second) is :kept_apart {
@@ -136,20 +150,31 @@ fn Groups.by_source(edit self) -> List<Size> { @id_by_source.map(id => @joined.f
 // name and their parents became one. Those in the trash never join those outside it, or a deleted
 // toolbar could take the real one's links with it.
 fn overlay(sources: [FoundFolder], groups: [Size]) -> Folders {
+  claim result.keeps_trash_apart(sources)
+
   top = Folder {
     parent: top_level,
     sources: [top_level],
     details: sources[top_level].details,
-    is_in_trash: false,
+    is_in_trash: sources[top_level].is_in_trash,
   }
 
   var folders = Folders { all: [top], id_by_source: [top_level] }
-  var id_by_group = Map<(Size, Bool), Size>(), id_by_name = Map<(Size, Text), Size>()
+  var id_by_group = Map<(Size, Bool), Size>(), id_by_name = Map<(Size, Text, Bool), Size>()
   for source in 1..sources.size {
+    invariant folders.id_by_source.size == source and folders.keeps_trash_apart(sources)
+    invariant every key, id in id_by_group {
+      id < folders.all.size and folders.all[id].is_in_trash == key.1
+    }
+
+    invariant every key, id in id_by_name {
+      id < folders.all.size and folders.all[id].is_in_trash == key.2
+    }
+
     FoundFolder { origin, details, is_in_trash } = sources[source]
     parent = folders.id_by_source[origin.parent]
     group = (groups[source], is_in_trash)
-    name = (parent, unicode.name_key(details.title))
+    name = (parent, unicode.name_key(details.title), is_in_trash)
     id: Size = id_by_group.get(group) else id_by_name.get(name) else folders.all.size
     if id == folders.all.size {
       folders.all.push(Folder { parent, sources: [], details, is_in_trash })

@@ -14,14 +14,21 @@ pub data Rank {
 
 pub Rank is Ordered
 
+pub spec fn knows_trash(ranks: [Rank], folders: Folders) -> Bool {
+  ranks.size == folders.all.size
+    and every id, rank in ranks { rank.is_in_trash == folders.all[id].is_in_trash }
+}
+
 pub fn rank_folders(found: Collection, folders: Folders) -> List<Rank> {
+  claim knows_trash(result, folders)
+
   var keys = List.filled(folders.all.size, Set<Str>())
   for each in found.links {
     keys[folders.id_by_source[each.origin.parent]].add(each.link.address.key)
   }
 
   top = Rank {
-    is_in_trash: false,
+    is_in_trash: folders.all[top_level].is_in_trash,
     generality: 0,
     catch_alls: 0,
     is_top_level: true,

@@ -77,6 +77,22 @@ pub spec fn prefers_first_export(choice: Choice) -> Bool {
     or (choice.copies.get(choice.kept) is some(kept) and kept.origin.file == 0)
 }
 
+// The link's folder is only in the trash if all of its copies were. With --keep-first, only the
+// first export's copies count, if it has any.
+pub spec fn avoids_trash(
+  choice: Choice,
+  found: Collection,
+  folders: Folders,
+  keep_first: Bool,
+) -> Bool {
+  is_kept = keep_first and any each in choice.copies { each.origin.file == 0 }
+  folders.all.get(choice.folder) is some(home) and every each in choice.copies {
+    if home.is_in_trash and (each.origin.file == 0 or not is_kept) {
+      found.folders.get(each.origin.parent) is some(source) and source.is_in_trash
+    }
+  }
+}
+
 // The choices are about the same copies, and have the same addresses and dates.
 pub spec fn are_same_links(choices: [Choice], others: [Choice]) -> Bool {
   choices.size == others.size and every at in 0..choices.size {
@@ -146,6 +162,9 @@ pub fn make_plan(found: Collection, keep_first: Bool = false, sort: Bool = false
     is_from_its_copies(choice, result.folders) or has_followed(choice, result.folders, result.moves)
   }
 
+  // Emptying the trash loses no link that's in use.
+  claim every choice in result.choices { avoids_trash(choice, found, result.folders, keep_first) }
+
   claim result.keep_first == keep_first
   claim if keep_first {
     every choice in result.choices { prefers_first_export(choice) }
@@ -155,6 +174,7 @@ pub fn make_plan(found: Collection, keep_first: Bool = false, sort: Bool = false
 
   folders = merge_folders(found)
   var choices = choose_all(found.links, folders, rank_folders(found, folders))
+  prove every choice in choices { avoids_trash(choice, found, folders, false) }
   var moves = List<Move>()
   if keep_first {
     keeping.keep_in_place(edit choices, found, folders)
@@ -179,17 +199,30 @@ pub proof fn sorting_only_reorders(found: Collection, keep_first: Bool) {
   }
 }
 
+// No folder that it was in ranks before its home.
+spec fn has_best_home(choice: Choice, folders: Folders, ranks: [Rank]) -> Bool {
+  ranks.get(choice.folder) is some(best) and every each in choice.copies {
+    folders.id_by_source.get(each.origin.parent) is some(id)
+      and ranks.get(id) is some(rank)
+      and best <= rank
+  }
+}
+
 fn choose_all(links: [FoundLink], folders: Folders, ranks: [Rank]) -> List<Choice> {
   claim are_complete(result, links)
   claim every choice in result { is_faithful(choice.link, links) }
   claim every choice in result { is_from_its_copies(choice, folders) }
+  claim every choice in result { has_best_home(choice, folders, ranks) }
 
   groups = links.group_by(each => each.link.address.key)
   choices = groups.values().map(copies => choose(copies, folders, ranks))
   prove choices.size == groups.keys().size
   prove every at in 0..choices.size { choices[at].link.address.key == groups.keys()[at] }
   prove choices.map(choice => choice.link.address.key) == groups.keys()
-  prove every each in links { groups.keys().count(key => key == each.link.address.key) == 1 }
+  prove every each in links {
+    groups.keys().count(key => key == each.link.address.key) == 1
+  }
+
   choices
 }
 
@@ -201,11 +234,7 @@ fn choose(copies: [FoundLink], folders: Folders, ranks: [Rank]) -> Choice {
   }
 
   claim identical(result.copies, copies) and is_from_its_copies(result, folders)
-
-  // No folder that it was in ranks before its home.
-  claim every each in copies {
-    ranks[result.folder] <= ranks[folders.id_by_source[each.origin.parent]]
-  }
+  claim has_best_home(result, folders, ranks)
 
   homes = copies.map(each => folders.id_by_source[each.origin.parent])
   kept = homes.find_min_by(id => ranks[id]) else panic("an address has at least one copy")

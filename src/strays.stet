@@ -23,6 +23,8 @@ data Tally {
 // Returns the moves in the order that their old folders were first read. The first export's links
 // have to be in their places already.
 pub fn find_moves(found: Collection, folders: Folders, choices: [Choice]) -> List<Move> {
+  claim every move in result { folders.all.get(move.to) is some(to) and not to.is_in_trash }
+
   var moves = List<Move>()
   for from, tally in tally_folders(folders, choices) {
     if not tally.is_home_to_added or folders.all[from].is_in_first_export(found) { continue }
