@@ -215,12 +215,16 @@ fn choose_all(links: [FoundLink], folders: Folders, ranks: [Rank]) -> List<Choic
   claim every choice in result { has_best_home(choice, folders, ranks) }
 
   groups = links.group_by(each => each.link.address.key)
-  choices = groups.values().map(copies => choose(copies, folders, ranks))
-  prove choices.size == groups.keys().size
-  prove every at in 0..choices.size { choices[at].link.address.key == groups.keys()[at] }
-  prove choices.map(choice => choice.link.address.key) == groups.keys()
-  prove every each in links {
-    groups.keys().count(key => key == each.link.address.key) == 1
+  var choices = List<Choice>()
+  for key, copies in groups {
+    invariant every other: Text {
+      choices.count(choice => choice.link.address.key == other)
+        == Int(groups.has(other) and not _rest.has(other))
+    }
+
+    choice = choose(copies, folders, ranks)
+    prove choice.link.address.key == key
+    choices.push(choice)
   }
 
   choices
