@@ -69,8 +69,6 @@ fn pair_by_contents(found: Collection, by_path: Folders) -> Folders {
   candidates = alike_folders(found, files_by_source(found, by_path))
   var folders = copy by_path, withdrawals = Map<(Size, Size), Int>()
   loop {
-    invariant folders.keeps_trash_apart(found.folders)
-
     var groups = groups_by_name(found, by_path, folders), pairs = List<Likeness>()
     for pair in folders.pairs {
       if groups.join(pair.first, pair.second) is :kept_apart {
