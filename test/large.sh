@@ -81,3 +81,32 @@ for n in sorted(range(1000), key=str):
     expected += [f"Folder {n} of 0", *(f"{n}/{page}" for page in ["0/", *range(24)])]
 assert [title or link for title, link in items] == expected
 PY
+
+# Each of 20,000 live bookmarks has a description with markup, and a copy with another feed in the
+# first export's trash. One more description has 50,000 list items.
+python3 - <<'PY'
+def row(n, feed, title):
+    return f'<DT><A HREF="https://x.example/{n}" FEEDURL="{feed}{n}">{title}</A>\n'
+
+with open("deleted.html", "w") as out:
+    rows = "".join(row(n, "old", "x.example/old/page.html") for n in range(20_000))
+    out.write(f"<DL><DT><H3>Trash</H3><DL>{rows}</DL></DL>")
+
+with open("used.html", "w") as out:
+    rows = "".join(row(n, "new", "News") + f"<DD>{n}<p>a</p>\rb<hr>c\n" for n in range(20_000))
+    out.write(f"<DL><DT><H3>Feeds</H3><DL>{rows}</DL>")
+    out.write('<DT><A HREF="https://list.example/">List</A><DD>' + "<li>x</li>" * 50_000 + "</DL>")
+PY
+
+"$PROGRAM" deleted.html used.html --out feeds.html > report
+
+python3 - <<'PY'
+import re
+
+saved, report = open("feeds.html").read(), open("report").read()
+assert re.findall(r"<H3>(\w+)", saved) == ["Feeds"]
+links = re.findall(r'FEEDURL="new(\d+)">News</A>\s*<DD>\1&#10;a&#10;b&#10;c\n', saved)
+assert links == [str(n) for n in range(20_000)]
+assert re.findall(r'keeps "new(\d+)" and loses "old\1"\n', report) == links
+assert "<DD>" + "&#10;".join(["x"] * 50_000) + "\n" in saved
+PY
