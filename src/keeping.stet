@@ -7,7 +7,8 @@ import ./plan { Choice, are_same_links, avoids_trash, is_from_its_copies, prefer
 import ./roles { role_of }
 import ./titles
 
-// One of the first export's folders, as a place for a link to stay. The lowest is the best.
+// One of the first export's folders, as a place for a link to stay. The lowest is the best, but any
+// place outside the trash beats one in it.
 data Place { is_off_toolbar: Bool, rank: Rank }
 
 Place is Ordered
