@@ -1,27 +1,20 @@
 # Notes
 
-## Open questions about the spec
-- **Should the links in a folder's trash count when that folder is paired?** The trash itself is never paired, but the folder around it is still compared with all that's below it, as the ticket doesn't change that. So Home, with three of an older Recipes' four links in Home/Trash, is paired with Recipes, and all four are saved in Home.
-
 ## Rules that must always hold
-1. I lose no link, and get none twice: every distinct address appears exactly once in the result.
-2. Each link keeps the earliest date that any of my exports recorded for it.
-3. Two different pages are never taken for one: only listed tracking parameters are ignored, and two bookmarklets with different code stay two.
-4. Reading the result back gives the folder tree that was planned.
-5. Every duplicate that was folded away is in the report.
-6. My exports are never changed.
-7. A merge that exits with 0 has told me of every export that may be cut off, and every keyword that it dropped.
-8. Merging a result again with its own exports, in any order, changes no link's description.
+1. I lose no link, and get none twice: every distinct address appears exactly once in the result, with the earliest date that any of my exports recorded for it.
+2. Two different pages are never taken for one: only listed tracking parameters are ignored, and two bookmarklets with different code stay two.
+3. Reading the result back gives the folder tree that was planned.
+4. A merge that exits with 0 has told me of every duplicate that it folded away, every keyword and feed that it dropped, and every export that ends with a list open or has no list. With `--keep-first`, it has listed each address that the first export lacks once, under "Links added", with the folder that it's really in.
+5. My exports are never changed. The one exception is the message about a wrong command line, which goes into an export if I send standard error there.
+6. No word of a link's description is lost, or joined to one from another line. The exceptions are under Descriptions below: a description ends at a tag that could be the export's own, and an export with no `<DT>`s can give one to the wrong link.
+7. Merging a result again with its own exports, in any order, changes no link's description.
+8. A link that any export has outside the trash is saved outside it, unless `--keep-first` keeps it there.
 9. With `--keep-first`, my links, which are the first export's, always keep their folders, whatever the other exports have. Without `--sort`, they keep their order too.
-10. With it, every address that the first export lacks is saved once, and is listed once under "Links added" with the folder that it's really in.
-11. Without it, none of that option's rules touches the result or the report.
-12. `--sort` changes nothing but order. The saved file has the same folders and links, with the same homes, titles, dates and other details, and the report is the same, word for word.
-13. Without `--sort`, none of its rules touches the result or the report.
-14. A link that any export has outside the trash is saved outside it, unless `--keep-first` keeps it there.
-15. Every feed of every link is saved or reported.
-16. No word of a link's description is lost, or joined to one from another line.
+10. `--sort` changes nothing but order. The saved file has the same folders and links, with the same homes, titles, dates and other details, and the report is the same, word for word.
 
 ## Other rules
+
+### Reading an export
 - A file has to have the bookmark doctype or a DL list, so an empty one is refused. Missing and extra list tags are tolerated, so a file that's cut off between two tags is read as far as it goes, with a warning. A `</DL>` with no list open closes nothing. An export with no outer list, such as Safari's, gets no warning if it's cut between two of its top folders.
 - A tag that's cut off or has a stray quote could hide a link, so the run stops, names its line and saves nothing. That includes a value with no quotes around it that has a `<` or a quote, and a quoted value that has one of the format's own tags (A, H3, DL, DT or DD). A `javascript:` or `data:` address on one line may have those, except for a row (`<DT><A` or `<DT><H3`) with no `<DL>` before it in the address.
 - A garbled tag stops the run too: an HREF on anything but A, LINK or BASE, an HREF with no value or with two, and an A that has other attributes than NAME and ID but no HREF or FEEDURL. So does an unescaped `>` in text, after `href=` or in an anchor with no HREF.
@@ -29,34 +22,47 @@
 - If a file has more `<A` tags than html.parser found, for any other reason, the run stops too, but names no line.
 - An export with a byte-order mark is read as that says, in UTF-8 or UTF-16. Any other is read as UTF-8, or else in the encoding that it declares, as browsers take that name: ISO-8859-1 means Windows-1252. No encoding is guessed. The output is UTF-8.
 - A live bookmark with no site becomes a link to its feed. An anchor with neither isn't a link, and its title and description are dropped. Separators, and markup inside titles, are dropped, and runs of spaces in a title become one.
-- A description runs to the next `<DT>`, to a list of bookmarks or the end of one, or to a `</DD>` with no `<DD>` next. A link's description may have a DL of its own, whose terms begin with words. So in an export with no `<DT>`s, the links after an unclosed description are taken to be in it, along with their descriptions.
-- An unescaped anchor in a description is a bookmark, and an `<h3>` is a folder. In a folder's description either one also ends the folder, whose contents then move up a level or go to the new folder. An `<h3>` that has a list of bookmarks isn't a part of the description.
-- A table's cells start lines, as blocks do. Spaces and blank lines next to a block's tag are dropped, and others are kept.
 - A date that's missing, zero, negative or not a number counts as unknown. One that would be after the year 5138 is taken to be in milliseconds or microseconds.
-- The descriptions and tags of all copies are pooled. A description, whether a link's or a folder's, is left out if one other copy's, earlier or later, has all of it as whole lines in a row. Of equal ones, the first stays. An attribute with no rule of its own, such as an icon, keeps its first value that isn't empty. So does the POST_DATA of a link that has no keyword. A folder keeps its earliest date too.
+
+### Addresses
 - `http` and `https`, `www.`, a trailing slash, a fragment and the order of parameters all make a different address.
-- A line under "Keywords dropped" or "Feeds dropped" has the address as it's saved. A tag with several SHORTCUTURLs has several keywords, and one with several FEEDURLs has several feeds. A SHORTCUTURL on a folder, or on an anchor with no address, isn't a keyword, and the report doesn't mention dropping it.
 - A web address that a browser would have to repair has to match exactly: one with no host, or with a backslash, a tab or a line break before its query.
 - A tracking parameter's name has to match in case. One whose value has a semicolon isn't ignored, since another parameter may follow that.
-- Folder names are compared without regard to case, and two folders of one name in one place become one, even within an export. So do two toolbars. That holds with `--keep-first` too, and their items are then in the order that they were read.
-- A title that's some other address is ranked as one that repeats the link's own, since a redirect leaves such titles. So with `--keep-first` it can be replaced too, except on the toolbar. A link's host, which a title may begin with, has no user or port, and is compared as it's written: "münchen.de" isn't `xn--mnchen-3ya.de`.
+
+### Folders
+- Folder names are compared without regard to case, and two folders of one name in one place become one, even within an export. So do two toolbars. Even with `--keep-first`, their items are then in the order that they were read.
 - PERSONAL_TOOLBAR_FOLDER and UNFILED_BOOKMARKS_FOLDER only mark a folder if their value is `true`, and one with both is a toolbar. A folder for unfiled links is a catch-all, whatever its name.
-- A folder in the trash never becomes one with a folder outside it, even if both are marked as the toolbar, or for unfiled links. Each is saved with its mark. A marked folder that's called "Trash" is the trash.
+- If a folder in the trash and one outside it are both marked as the toolbar, or for unfiled links, they stay apart, and each is saved with its mark. A marked folder that's called "Trash" is the trash.
+- The links in a folder's trash count when that folder is paired. So Home, with three of an older Recipes' four links in Home/Trash, is paired with Recipes, and all four are saved in Home.
 - Subfolders of one name under a renamed parent become one, unless one of them is paired elsewhere. If that would put two folders of one export together, the name wins and the pair is withdrawn.
-- Alike folders of the same name are paired first, even if another pair has a larger fraction of its links in common. The fraction decides among those, and among the rest. The report lists every pair with its counts. Catch-all folders are never paired by contents. src/roles.stet lists their names, and src/titles.stet the placeholder titles. Both lists are in English.
-- A folder that the merge empties is left out and named in the report. One that was empty in every export that has it stays, and with `--keep-first` so does each of the first export's.
+- Alike folders of the same name are paired first, even if another pair has a larger fraction of its links in common. The fraction decides among those, and among the rest. The report lists every pair with its counts. Catch-all folders are never paired by contents. src/roles.stet lists their names, which are in English.
+- A folder that the merge empties is left out and named in the report. One that was empty in every export that has it stays.
+
+### Titles
+- src/titles.stet lists the placeholder titles, which are in English.
+- A title that's some other address is ranked as one that repeats the link's own, since a redirect leaves such titles. A link's host, which a title may begin with, has no user or port, and is compared as it's written: "münchen.de" isn't `xn--mnchen-3ya.de`.
+
+### Descriptions
+- A description runs to the next `<DT>`, to a list of bookmarks or the end of one, or to a `</DD>` with no `<DD>` next, and any words after that are lost. A link's description may have a DL of its own, whose terms begin with words. So in an export with no `<DT>`s, the links after an unclosed description are taken to be in it, along with their descriptions.
+- An unescaped anchor in a description is a bookmark, and an `<h3>` is a folder. In a folder's description either one also ends the folder, whose contents then move up a level or go to the new folder. An `<h3>` that has a list of bookmarks isn't a part of the description.
+- A table's cells start lines, as blocks do. Spaces and blank lines next to a block's tag are dropped, and others are kept.
+- The descriptions of all copies of a link or a folder are pooled. One is left out if one other copy's, earlier or later, has all of it as whole lines in a row. Of equal ones, the first stays.
+
+### Other details
+- The tags of all copies are pooled. An attribute with no rule of its own, such as an icon, keeps its first value that isn't empty. So does the POST_DATA of a link that has no keyword. A folder keeps its earliest date.
+- A line under "Keywords dropped" or "Feeds dropped" has the address as it's saved. A tag with several SHORTCUTURLs has several keywords, and one with several FEEDURLs has several feeds. A SHORTCUTURL on a folder, or on an anchor with no address, isn't a keyword, and the report doesn't mention dropping it.
+
+### The report and messages
 - The report's dates are in UTC. It's printed after the output is saved, and if printing fails, the output stays and the exit code is 1.
 - Standard output is refused as the output or an export under any name, even if it's a pipe or a device. So `--out /dev/stdout` is refused.
 - If standard error is an export, as with `>> export 2>&1`, no message is printed, unless the command line is wrong. The exit code and the report are as they would have been.
 
-With `--keep-first`:
+### With `--keep-first`
 - The first export's own marks say which of its folders is the toolbar, or is for unfiled links, when its links' places and titles are chosen. A mark from another export is still saved on the merged folder, and then no added link follows the rest into it.
 - Of two copies that are placed equally well, even on the toolbar, the first stays.
 - An added link that follows the rest is ordered by its copy in the folder that it left, and Duplicates marks that copy `kept`.
 - Addresses are compared for looking alike after their spelling has been evened out, so `WWW.` counts as `www.`, and `/a/.` ends with a slash. One that a browser would have to repair looks like no other. A port is only ignored if it's the default for that address's own scheme, so `http://x.org:443/` doesn't look like `https://x.org/`.
 
-With `--sort`:
-- The sort goes by the saved titles and the saved toolbar, even with `--keep-first`, and even if another export gave the title or the mark.
+### With `--sort`
+- The sort goes by the saved titles, and by the folder that's marked as the toolbar in the saved file, at any depth. That holds with `--keep-first`, even if another export gave the title or the mark. A folder that's only named "Bookmarks bar" is sorted.
 - Titles are compared just as folder names are. So "ß" counts as "ss", an accented letter is the same whether it was typed as one character or two, and spaces of any kind at either end are ignored. A title of nothing but spaces is no title.
-- A placeholder such as "Untitled", or an address, is sorted like any other title.
-- The toolbar is the folder that's marked as the toolbar in the saved file, at any depth. One that's only named "Bookmarks bar" is sorted.
