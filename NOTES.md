@@ -15,13 +15,13 @@
 ## Other rules
 
 ### Reading an export
-- A file has to have the bookmark doctype or a DL list, so an empty one is refused. Missing and extra list tags are tolerated, so a file that's cut off between two tags is read as far as it goes, with a warning. A `</DL>` with no list open closes nothing. An export with no outer list, such as Safari's, gets no warning if it's cut between two of its top folders.
+- A file has to have the bookmark doctype or a DL list, so an empty one is refused. Missing and extra list tags are tolerated, so a file that's cut off between two tags is read as far as it goes. A `</DL>` with no list open closes nothing.
 - A tag that's cut off or has a stray quote could hide a link, so the run stops, names its line and saves nothing. That includes a value with no quotes around it that has a `<` or a quote, and a quoted value that has one of the format's own tags (A, H3, DL, DT or DD). A `javascript:` or `data:` address on one line may have those, except for a row (`<DT><A` or `<DT><H3`) with no `<DL>` before it in the address.
 - A garbled tag stops the run too: an HREF on anything but A, LINK or BASE, an HREF with no value or with two, and an A that has other attributes than NAME and ID but no HREF or FEEDURL. So does an unescaped `>` in text, after `href=` or in an anchor with no HREF.
 - A comment with one of those tags in it stops the run in the same way, even if a link was commented out on purpose, since a `<!--` in a title looks the same.
 - If a file has more `<A` tags than html.parser found, for any other reason, the run stops too, but names no line.
-- An export with a byte-order mark is read as that says, in UTF-8 or UTF-16. Any other is read as UTF-8, or else in the encoding that it declares, as browsers take that name: ISO-8859-1 means Windows-1252. No encoding is guessed. The output is UTF-8.
-- A live bookmark with no site becomes a link to its feed. An anchor with neither isn't a link, and its title and description are dropped. Separators, and markup inside titles, are dropped, and runs of spaces in a title become one.
+- An export with a byte-order mark is read as that says, in UTF-8 or UTF-16. Any other is read as UTF-8, or else in the encoding of its first `<meta charset>`, if Python knows that name. A name that browsers take for a larger Windows encoding means that one, so ISO-8859-1 means Windows-1252. No encoding is guessed. The output is UTF-8.
+- A live bookmark with no site becomes a link to its feed. An anchor with neither isn't a link, and its title and description are dropped. Separators are dropped. So is markup inside a title, apart from the tags that cut it short, and runs of spaces in a title become one.
 - A date that's missing, zero, negative or not a number counts as unknown. One that would be after the year 5138 is taken to be in milliseconds or microseconds.
 
 ### Addresses
@@ -46,7 +46,7 @@
 - A description runs to the next `<DT>`, to a list of bookmarks or the end of one, or to a `</DD>` with no `<DD>` next, and any words after that are lost. A link's description may have a DL of its own, whose terms begin with words. So in an export with no `<DT>`s, the links after an unclosed description are taken to be in it, along with their descriptions.
 - An unescaped anchor in a description is a bookmark, and an `<h3>` is a folder. In a folder's description either one also ends the folder, whose contents then move up a level or go to the new folder. An `<h3>` that has a list of bookmarks isn't a part of the description.
 - A table's cells start lines, as blocks do. Spaces and blank lines next to a block's tag are dropped, and others are kept.
-- The descriptions of all copies of a link or a folder are pooled. One is left out if one other copy's, earlier or later, has all of it as whole lines in a row. Of equal ones, the first stays.
+- The descriptions of all copies of a link, or of a folder that's saved, are pooled. One is left out if one other copy's, earlier or later, has all of it as whole lines in a row. Of equal ones, the first stays.
 
 ### Other details
 - The tags of all copies are pooled. An attribute with no rule of its own, such as an icon, keeps its first value that isn't empty. So does the POST_DATA of a link that has no keyword. A folder keeps its earliest date.

@@ -116,7 +116,7 @@ fn normalize_parameters(query: Str?) -> List<Text> {
   text.split('&').map(parameter => normalize_escapes(parameter))
 }
 
-// The host's case doesn't matter, but that of a user's name or password does.
+// The case of A to Z doesn't matter in the host, but it does in a user's name or password.
 fn normalize_authority(authority: Str, scheme: WebScheme) -> Text {
   claim result.bytes == pages.plain_site(authority, scheme.default_port)
 
