@@ -2,9 +2,12 @@
 import server/scenarios {
   CommandResult, check_all_or_nothing, read_file, run_command, start_command, write_file,
 }
-import ./sketches { tree }
+import ./sketches { html, list_of, tree }
 
-fn html(sketch: Str) -> Text { writer.write_tree(tree(sketch)) }
+// Runs a scene on a machine that has the program and no exports.
+pub fn with_program(scene: fn()) { scenarios.run(main, autostart: false, scene) }
+
+pub fn saved_tree(name: Str) -> Tree { reader.read_tree(read_file(name) else "") }
 
 const laptop = "Food[ a@200|Pie b ] c"
 const desktop = "Food[ Pies[ a?gclid=1@100 ] b ]"
@@ -89,7 +92,7 @@ test "nothing is saved if an export can't be read" with scenarios {
 }
 
 test "a title that opens a comment can't hide the links after it" with scenarios {
-  with_exports(() => {
+  with_program(() => {
     write_file(
       "odd",
       """
@@ -155,7 +158,7 @@ fn cut_off_warning(name: Str) -> Text {
 }
 
 test "a half-copied export is merged, with a warning" with scenarios {
-  with_exports(() => {
+  with_program(() => {
     write_file("new", html("Work[ a@1600000000|A ]"))
     write_file("old", html("Work[ a@1400000000|A b|B ]").cut_text("</DL>").0)
     stdout = """
@@ -177,7 +180,7 @@ test "a half-copied export is merged, with a warning" with scenarios {
 
 test "an export with no list may be cut off, and a stray end tag closes no later list"
     with scenarios {
-  with_exports(() => {
+  with_program(() => {
     write_file("stub", "<!DOCTYPE NETSCAPE-Bookmark-file-1>\n<H1>Bookmarks</H1>\n")
     write_file("extra", html("a") + "</DL><p>\n")
     write_file("open", `</DL><p><DL><p><DT><A HREF="http://x.org/b">B</A>`)
@@ -196,7 +199,7 @@ test "an export with no list may be cut off, and a stray end tag closes no later
 }
 
 test "wherever an export is cut, it's refused or merged with a warning" with scenarios {
-  with_exports(() => {
+  with_program(() => {
     whole = html("F[ a@1|A G[ ] ] b")
     for size in 0..=whole.size {
       write_file("part", whole[..size])
@@ -232,7 +235,7 @@ fn is_unfinished(export: [Markup]) -> Bool {
 
 test "just the exports with an open list or none are named, in order" (exports: RoughExports)
     with scenarios {
-  with_exports(() => {
+  with_program(() => {
     var names = List<Text>(), unfinished = List<Text>()
     for at, export in exports {
       name = "{9 - at}.html"
@@ -252,10 +255,8 @@ test "just the exports with an open list or none are named, in order" (exports: 
   })
 }
 
-fn list_of(rows: [Str]) -> Text { "<DL>\n{rows.map(row => "<DT>{row}\n").join("")}</DL>\n" }
-
 test "a bookmarklet is kept once, however its code is escaped" with scenarios {
-  with_exports(() => {
+  with_program(() => {
     write_file("new", list_of([
       `<A HREF="javascript:say(%22a%20b%22,%27c%27)" ADD_DATE="1600000000">Say</A>`,
       `<A HREF="data:text/plain,a%20b">Note</A>`,
@@ -280,7 +281,7 @@ test "a bookmarklet is kept once, however its code is escaped" with scenarios {
 }
 
 test "a link keeps its first keyword, and the report has the others" with scenarios {
-  with_exports(() => {
+  with_program(() => {
     exports = [
       ("a", `SHORTCUTURL="w"`, ""),
       ("b", `SHORTCUTURL="wiki"`, `SHORTCUTURL="m"`),
@@ -307,14 +308,14 @@ test "a link keeps its first keyword, and the report has the others" with scenar
 }
 
 test "a second keyword in the same tag is reported too" with scenarios {
-  with_exports(() => {
+  with_program(() => {
     write_file("odd", list_of([`<A HREF="a" SHORTCUTURL="w" SHORTCUTURL="q&amp;a">A</A>`]))
     expect run_command("odd -o all").stdout.ends_with("  a keeps \"w\" and loses \"q&a\"\n")
   })
 }
 
 test "a description that a later one has all of is left out" with scenarios {
-  with_exports(() => {
+  with_program(() => {
     write_file("new", list_of(["<A HREF=a>A</A><DD>one"]))
     write_file("old", list_of(["<A HREF=a>A</A><DD>one\ntwo"]))
     expect run_command("new old -o all").exit_code == 0
@@ -323,7 +324,7 @@ test "a description that a later one has all of is left out" with scenarios {
 }
 
 test "the folders for unfiled links become one, under the first one's name" with scenarios {
-  with_exports(() => {
+  with_program(() => {
     write_file("new", html("~Other_Bookmarks[ 1|One 2|Two ]"))
     write_file("old", html("~Weitere_Lesezeichen[ 1|One ]"))
     stdout = """
@@ -341,7 +342,7 @@ test "the folders for unfiled links become one, under the first one's name" with
 }
 
 test "the toolbar and its short titles only stay with --keep-first" with scenarios {
-  with_exports(() => {
+  with_program(() => {
     write_file("new.html", html("""
       *Bookmarks_bar[ mail@1600000000|Mail maps@1600000000 me@1600000000|Home ] Work[
       mail@1600000000|Inbox_-_Example_Mail 1@1600000000|Rota 2@1600000000|Untitled ]
@@ -410,7 +411,7 @@ test "the toolbar and its short titles only stay with --keep-first" with scenari
 
 test "with --keep-first, the first export alone chooses between its folders, and all stay"
     with scenarios {
-  with_exports(() => {
+  with_program(() => {
     write_file("new.html", html("""
       Receipts[ 1|Page_1 2|Page_2 ] Tax[ 1|Page_1 2|Page_2 3|Page_3 ] Later[ 4|Page_4 ] Travel[
       Spain[ 4|Page_4 ] ]
@@ -445,7 +446,7 @@ test "with --keep-first, the first export alone chooses between its folders, and
 }
 
 test "stray links follow the rest, and merging the result again changes nothing" with scenarios {
-  with_exports(() => {
+  with_program(() => {
     write_file("new.html", html("Cooking[ 1|Page_1 2|Page_2 3|Page_3 4|Page_4 5|Page_5 6|Page_6 ]"))
     write_file("old.html", html("""
       Recipes[ 7@1400000000|Page_7 1|Page_1 2|Page_2 3|Page_3 Jam[ 8|Page_8 ] ] Food[ 4|Page_4
@@ -535,7 +536,7 @@ test "stray links follow the rest, and merging the result again changes nothing"
 }
 
 test "no link follows into the toolbar, out of a catch-all or after only half" with scenarios {
-  with_exports(() => {
+  with_program(() => {
     write_file("new.html", html("""
       *Bookmarks_bar[ 1|Page_1 2|Page_2 ] Travel[ 3|Page_3 4|Page_4 5|Page_5 6|Page_6 7|Page_7
       ]
@@ -580,7 +581,7 @@ test "no link follows into the toolbar, out of a catch-all or after only half" w
 }
 
 test "an added link that looks like one of the first export's is still saved" with scenarios {
-  with_exports(() => {
+  with_program(() => {
     write_file("new.html", list_of([
       `<A HREF="https://www.a.example/guide/">Guide</A>`,
       `<A HREF="https://a.example/guide">Guide again</A>`,
@@ -628,7 +629,7 @@ fn links_listed_from(name: Str) -> Text {
 }
 
 test "a jumble of two exports is only sorted with --sort, and has one report" with scenarios {
-  with_exports(() => {
+  with_program(() => {
     write_file("new.html", html("""
       weather|Weather Work[ wiki|wiki pay|Payroll ] cooking[ soup@1600000000|Soup
       pasta|pasta_bake ] bank|Bank
@@ -663,7 +664,7 @@ test "a jumble of two exports is only sorted with --sort, and has one report" wi
 }
 
 test "with --sort, ties and the toolbar keep their order, and no title goes last" with scenarios {
-  with_exports(() => {
+  with_program(() => {
     // A sketch would turn the underscore into a space.
     one = html("""
       Reading[ blank-b eclair|Éclair 9|Part_9 notes-b|notes zucchini|Zucchini 10|Part_10
@@ -699,7 +700,7 @@ test "with --sort, ties and the toolbar keep their order, and no title goes last
 }
 
 test "with --keep-first and --sort, what's added is sorted in among my own" with scenarios {
-  with_exports(() => {
+  with_program(() => {
     write_file("new.html", html("""
       *Bookmarks_bar[ mail|Mail cal|Calendar ] Work[ wiki@1600000000|Wiki expenses|Expenses
       Tax[ return|Tax_return ] ]
@@ -734,7 +735,7 @@ test "with --keep-first and --sort, what's added is sorted in among my own" with
 }
 
 test "a link that's in use isn't saved in an older export's trash" with scenarios {
-  with_exports(() => {
+  with_program(() => {
     write_file("new.html", html("""
       Work[ wiki@1600000000|Wiki pay@1600000000|Payroll cal@1600000000|Calendar ]
       bank@1600000000|Bank
@@ -766,7 +767,7 @@ test "a link that's in use isn't saved in an older export's trash" with scenario
 }
 
 test "the trash isn't paired with the folder that its links came from" with scenarios {
-  with_exports(() => {
+  with_program(() => {
     write_file("new.html", html("Trash[ soup|Soup pie|Pie stew|Stew ]"))
     write_file("old.html", html("Recipes[ soup|Soup pie|Pie stew|Stew bread|Bread ]"))
     stdout = """
@@ -794,7 +795,7 @@ test "the trash isn't paired with the folder that its links came from" with scen
 
 test "with --keep-first, only what I've deleted stays in my trash, and nothing follows it"
     with scenarios {
-  with_exports(() => {
+  with_program(() => {
     write_file("new.html", html("""
       Work[ wiki|Wiki pay|Payroll cal|Calendar hr|Leave ] Trash[ wiki|Wiki soup|Soup pie|Pie ]
       """))
@@ -832,7 +833,7 @@ test "with --keep-first, only what I've deleted stays in my trash, and nothing f
 }
 
 test "a keyword keeps the address and the form data that it searches with" with scenarios {
-  with_exports(() => {
+  with_program(() => {
     write_file("new.html", list_of([
       `<A HREF="https://find.example/?q=%25s">Search</A>`,
       `<A HREF="https://words.example/find" SHORTCUTURL="d">Dictionary</A>`,
@@ -883,11 +884,9 @@ test "a keyword keeps the address and the form data that it searches with" with 
   })
 }
 
-fn saved_tree(name: Str) -> Tree { reader.read_tree(read_file(name) else "") }
-
 test "a live bookmark keeps the feed that goes with its title, and the report has the others"
     with scenarios {
-  with_exports(() => {
+  with_program(() => {
     (news, blog) = ("https://news.example/", "https://blog.example/")
     write_file("new.html", list_of([
       "<A HREF='{news}' FEEDURL='{news}world.xml' SHORTCUTURL='n'>World news</A>",
@@ -929,7 +928,7 @@ test "a live bookmark keeps the feed that goes with its title, and the report ha
 }
 
 test "a description keeps its words and its lines, whatever markup it has" with scenarios {
-  with_exports(() => {
+  with_program(() => {
     write_file("new.html", list_of([
       `<A HREF=a>A</A><DD>See <a href="https://b.example/">this</a> first. Code 4711.`,
       "<A HREF=c>C</A><DD>above<hr>below",
@@ -953,7 +952,7 @@ test "a description keeps its words and its lines, whatever markup it has" with 
 }
 
 test "an address with no scheme doesn't beat a real title" with scenarios {
-  with_exports(() => {
+  with_program(() => {
     write_file("new.html", list_of([
       `<A HREF="https://food.example/pie">www.food.example/recipes/2014/pie.html</A>`,
       `<A HREF="https://www.food.example/soup">Food.example/soup?utm_source=mail</A>`,
@@ -973,7 +972,7 @@ test "an address with no scheme doesn't beat a real title" with scenarios {
 
 test "with --keep-first, an address with no scheme is replaced, except on the toolbar"
     with scenarios {
-  with_exports(() => {
+  with_program(() => {
     write_file("new.html", html("""
       *Bookmarks_bar[ mail|www.x.org/inbox ] pie|x.org/recipes/2014/pie.html guide|Node.js/Express
       """))

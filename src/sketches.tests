@@ -3,6 +3,7 @@
 import ./addresses { Address }
 import ./bookmarks { Details, Entry, Link, Tree }
 import ./collection { Collection }
+import ./writer { write_tree }
 
 pub const site = "http://x.org/"
 
@@ -64,3 +65,9 @@ pub fn collect(exports: [Str]) -> Collection {
   for at, text in exports { found.add("{at + 1}.html", Tree { entries: tree(text) }) }
   found
 }
+
+// The export that a sketch stands for.
+pub fn html(sketch: Str) -> Text { write_tree(tree(sketch)) }
+
+// An export of these rows, for what a sketch can't show.
+pub fn list_of(rows: [Str]) -> Text { "<DL>\n{rows.map(row => "<DT>{row}\n").join("")}</DL>\n" }
