@@ -1,6 +1,6 @@
 // Generated folders that each hold a run of numbered links, so that they overlap by any amount.
 import ./collection { Collection }
-import ./sketches
+import ./merges { collect }
 
 pub type Export = Int where 1 <= it <= 3
 pub type Label = x | y | z
@@ -22,7 +22,7 @@ pub fn collect_drawers(drawers: [Drawer]) -> Collection {
     exports[drawer.export - 1].add("Imported_{at}[ {drawer.label.name}[ {contents} ] ] ")
   }
 
-  sketches.collect(exports.map(each => each[..]))
+  collect(exports.map(each => each[..]))
 }
 
 // Where a drawer is among the collection's folders.

@@ -1,6 +1,6 @@
 import ./drawers { Drawers, collect_drawers, overlap_of, source_of }
 import ./generated { Exports, Page, Step, exports_of }
-import ./sketches { collect }
+import ./merges { collect }
 
 // Lists each merged folder as the names that it had, after its parent's name.
 fn merged(exports: [Str]) -> Text {

@@ -1,9 +1,9 @@
 // Turns generated steps into exports, and remembers what it put where, so that a test can judge the
 // result without trusting the reader.
-import ./bookmarks { Link }
+import ./bookmarks { Details, Entry, Link }
 import ./collection { Collection }
 import ./folders { Folders }
-import ./reader { read_tree }
+import ./merges { collect_html, placed_items }
 
 // There are few pages and names, so that exports often overlap.
 pub type Page = a | b | c | d | e
@@ -93,12 +93,7 @@ fn Exports.add_links(edit self, folder: Size, sightings: [Sighting]) {
   }
 }
 
-// The exports are named 0.html, 1.html and so on.
-pub fn Exports.collect(self) -> Collection {
-  var found = Collection()
-  for at, html in @html { found.add("{at}.html", read_tree(html)) }
-  found
-}
+pub fn Exports.collect(self) -> Collection { collect_html(@html) }
 
 pub fn Exports.copies_of(self, page: Page) -> List<SourceLink> {
   @links.filter(link => link.seen.page == page)
@@ -115,6 +110,16 @@ pub fn seconds_of(day: Day) -> Int { 1_577_836_800 + (day - 1) * 86_400 }
 pub fn page_of(link: Link) -> Page {
   name = link.address.written.cut('?').0.cut_last('/').1 else ""
   Page.from_name(name) else panic("no export has this address")
+}
+
+// A link of the result, and the folders that it's in, from the top down.
+pub data PlacedLink { link: Link, folders: List<Details> }
+
+pub fn links_to(page: Page, entries: [Entry]) -> List<PlacedLink> {
+  placed_items(entries).filter_map(each => {
+    :link(link) = each.item else return none
+    if page_of(link) == page { some(PlacedLink { link, folders: each.folders }) } else { none }
+  })
 }
 
 // What README.md says that the copies of a page become.

@@ -1,13 +1,8 @@
-import ./bookmarks { Entry, Tree }
+import ./bookmarks { Item, Tree }
 import ./generated { Page, Step, exports_of, first_steps, folded, page_of, seconds_of }
+import ./merges { collect, collect_trees, kept, placed_items, read_back }
 import ./plan { make_plan }
-import ./reader { read_tree }
-import ./sketches { collect, sketch, tree }
-import ./writer { write_tree }
-
-fn kept(exports: [Str]) -> Text {
-  sketch(make_plan(collect(exports), keep_first: true).entries)
-}
+import ./sketches { tree }
 
 test "the first export's items come first, in their order, and what's added follows" {
   expect kept(["a Work[ b Tax[ c ] d ] e", "f Work[ New[ i ] h Tax[ g d c ] a ] Old[ e ]"])
@@ -75,26 +70,21 @@ test "the copy that stays is the first export's own choice, and only gives its t
   }
 }
 
-// Every folder and link, with its path, in order. A folder goes by the number that it was first
-// written with, and a link by its page.
-fn outline(entries: [Entry]) -> List<Text> {
-  var path = List<Text>(), lines = List<Text>()
-  for entry in entries {
-    path.truncate(entry.depth)
-    path.push(match entry.item {
-      :folder(details) => "{details.title} {details.description.lines()[0]}"
-      :link(link) => "{page_of(link).name}"
-    })
-
-    lines.push("/{path.join("/")}")
+// A folder goes by the number that it was first written with, and a link by its page.
+fn name_of(item: Item) -> Text {
+  match item {
+    :folder(details) => "{details.title} {details.description.lines()[0]}"
+    :link(link) => "{page_of(link).name}"
   }
-
-  lines
 }
 
+// The path of every folder and link, in order.
 fn saved_outline(steps: [Step]) -> List<Text> {
-  entries = make_plan(exports_of(steps).collect(), keep_first: true).entries
-  outline(read_tree(write_tree(entries)).entries)
+  plan = make_plan(exports_of(steps).collect(), keep_first: true)
+  placed_items(read_back(plan)).map(each => {
+    names = each.folders.map(folder => name_of(:folder(folder))) + [name_of(each.item)]
+    "/{names.join("/")}"
+  })
 }
 
 fn lines_in(folder: Str, lines: [Text]) -> List<Text> {
@@ -114,9 +104,7 @@ test "no other export moves or reorders anything that the first has" (
 
 test "with no duplicates in it, the first export is saved as it is" (steps: List<Step>) {
   entries = make_plan(exports_of(steps).collect()).entries
-  var again = Collection()
-  again.add("first", Tree { entries })
-  expect make_plan(again, keep_first: true).entries == entries
+  expect make_plan(collect_trees([Tree { entries }]), keep_first: true).entries == entries
 }
 
 test "each of the first export's folders is saved, and each page once" (steps: List<Step>) {

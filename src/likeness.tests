@@ -1,4 +1,4 @@
-import ./sketches { collect }
+import ./merges { collect }
 
 fn alike(exports: [Str]) -> List<Text> {
   found = collect(exports)

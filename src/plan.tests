@@ -1,6 +1,5 @@
-import ./sketches { collect, sketch, tree }
-
-fn merged(exports: [Str]) -> Text { sketch(make_plan(collect(exports)).entries) }
+import ./merges { collect, merged }
+import ./sketches { tree }
 
 test "the first export sets the order, and what's new goes at the end of its folder" {
   expect merged(["a Work[ b Tax[ c ] d ] e", "f Work[ Tax[ g c ] h ] a"])

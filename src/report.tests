@@ -1,12 +1,9 @@
 import graph { UnionFind }
-import ./bookmarks { Entry }
 import ./drawers { Drawers, collect_drawers, overlap_of, source_of }
 import ./folders { Folders }
-import ./generated { Exports, Name, Page, Sighting, Step, exports_of, folded, page_of }
+import ./generated { Exports, Name, Page, Sighting, Step, exports_of, folded, links_to }
+import ./merges { collect, collect_html, read_back }
 import ./plan { make_plan }
-import ./reader
-import ./sketches { collect }
-import ./writer
 
 fn report_on(exports: [Str], keep_first: Bool = false) -> Text {
   found = collect(exports)
@@ -119,11 +116,8 @@ expect report_on(["a@{bookmarks.max_date} a"]).contains("(5138-11-16)")
 expect not report_on(["a|\u{1b}[2J a"]).has('\u{1b}')
 
 test "an address can't forge a line" {
-  var found = Collection()
-  for name in ["1.html", "2.html"] {
-    found.add(name, reader.read_tree(`<DL><A HREF="a&#10;    folded b&#13;c"></DL>`))
-  }
-
+  export: Text = `<DL><A HREF="a&#10;    folded b&#13;c"></DL>`
+  found = collect_html([export, export])
   text = describe(found, make_plan(found))
   expect text.lines().size == 6 and not text.has('\r')
 }
@@ -145,7 +139,7 @@ fn expected_duplicates(exports: Exports, merged: Folders, page: Page) -> List<Te
   for at, each in copies {
     fate = if at == kept { "kept  " } else { "folded" }
     path = shown_path(exports.folders[each.folder].path)
-    lines.push("    {fate} {each.export}.html:{path}: {shown_link(each.seen)}")
+    lines.push("    {fate} {each.export + 1}.html:{path}: {shown_link(each.seen)}")
   }
 
   lines
@@ -227,11 +221,7 @@ fn Shortcut.html(self) -> Text {
 }
 
 test "every keyword is either saved or reported, once" (exports: List<List<Shortcut>>) {
-  var found = Collection()
-  for export in exports {
-    found.add("export", reader.read_tree("<DL>{export.map(each => each.html()).join("")}</DL>"))
-  }
-
+  found = collect_html(exports.map(export => "<DL>{export.map(each => each.html()).join("")}</DL>"))
   plan = make_plan(found)
   var expected = ""
   for _, copies in exports.flatten().group_by(each => each.page) {
@@ -282,14 +272,10 @@ test "a link is saved with its title's feed, and every other feed is reported, o
   exports: List<List<LiveBookmark>>,
   keep_first: Bool,
 ) {
-  var found = Collection()
-  for export in exports {
-    found.add("export", reader.read_tree("<DL>{export.map(each => each.html()).join("")}</DL>"))
-  }
-
+  found = collect_html(exports.map(export => "<DL>{export.map(each => each.html()).join("")}</DL>"))
   plan = make_plan(found, keep_first)
   var saved = Map<Text, bookmarks.Details>()
-  for entry in reader.read_tree(writer.write_tree(plan.entries)).entries {
+  for entry in read_back(plan) {
     if entry.item is :link(link) { saved[link.address.written] = link.details }
   }
 
@@ -321,20 +307,6 @@ test "the links added are listed in the order that they were read, and only on r
   expect not report_on(["a b", "b"], keep_first: true).contains("Links added")
 }
 
-// The folder of each link in a tree.
-fn folders_by_page(entries: [Entry]) -> Map<Page, Text> {
-  var names = List<Text>(), folders = Map<Page, Text>()
-  for entry in entries {
-    names.truncate(entry.depth)
-    match entry.item {
-      :folder(details) => names.push(details.title)
-      :link(link) => folders[page_of(link)] = "/{names.join("/")}"
-    }
-  }
-
-  folders
-}
-
 test "each page that the first export lacks is listed once, with the folder that it's saved in" (
   first: List<Step>,
   others: List<Step>,
@@ -342,12 +314,13 @@ test "each page that the first export lacks is listed once, with the folder that
   exports = exports_of(first + [Step.next_export] + others)
   found = exports.collect()
   plan = make_plan(found, keep_first: true)
-  saved_in = folders_by_page(reader.read_tree(writer.write_tree(plan.entries)).entries)
+  saved = read_back(plan)
 
   var expected = List<Text>()
   for page, copies in exports.links.group_by(link => link.seen.page) {
     if copies.all(each => each.export > 0) {
-      expected.push("{shown_link(folded(copies))} is now in {saved_in[page]}")
+      home = links_to(page, saved)[0].folders.map(folder => folder.title).join("/")
+      expected.push("{shown_link(folded(copies))} is now in /{home}")
     }
   }
 
@@ -386,12 +359,11 @@ test "each folder that a link followed the rest from is listed, just after the p
 }
 
 fn added_to(first: [Str], others: [Str]) -> List<Text> {
-  var found = Collection()
-  for export in [first, others] {
-    links = export.map(address => "<DT><A HREF='{address}'></A>").join("")
-    found.add("export", reader.read_tree("<DL>{links}</DL>"))
-  }
+  exports = [first, others].map(export => {
+    "<DL>{export.map(address => "<DT><A HREF='{address}'></A>").join("")}</DL>"
+  })
 
+  found = collect_html(exports)
   lines = lines_under("Links added", describe(found, make_plan(found, keep_first: true)))
   lines.map(line => line.replace(` "" (no date) is now in /`, ""))
 }

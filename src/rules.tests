@@ -1,41 +1,25 @@
 // Tries the rules in NOTES.md and README.md on generated exports, from the HTML that's read to the
 // HTML that's written.
 import random
-import ./bookmarks { Details, Entry, Link, Tree }
-import ./collection { Collection }
-import ./generated { Page, Step, exports_of, folded, page_of, seconds_of }
+import ./bookmarks { Tree }
+import ./generated { Page, Step, exports_of, folded, links_to, seconds_of }
+import ./merges { collect_html, collect_trees, read_back }
 import ./plan { make_plan }
 import ./reader { read_tree }
 import ./report
 import ./writer { write_tree }
 
-// A link of the result, and the folders that it's in, from the top down.
-data Placed { link: Link, folders: List<Details> }
-
-fn placed_links(page: Page, entries: [Entry]) -> List<Placed> {
-  var placed = List<Placed>(), folders = List<Details>()
-  for entry in entries {
-    folders.truncate(entry.depth)
-    match entry.item {
-      :folder(details) => folders.push(details)
-      :link(link) => if page_of(link) == page { placed.push(Placed { link, folders }) }
-    }
-  }
-
-  placed
-}
-
 test "each page is in the result once, with its earliest date" (steps: List<Step>) {
   exports = exports_of(steps)
-  entries = make_plan(exports.collect()).entries
-  read_back = read_tree(write_tree(entries)).entries
-  expect read_back == entries
+  plan = make_plan(exports.collect())
+  saved = read_back(plan)
+  expect saved == plan.entries
 
   for page in Page.all {
     copies = exports.copies_of(page)
     earliest = copies.filter_map(each => each.seen.day).min().map(day => seconds_of(day)) else 0
     expected: List<Int> = if copies.is_empty() { [] } else { [earliest] }
-    expect placed_links(page, read_back).map(each => each.link.details.added else 0) == expected
+    expect links_to(page, saved).map(each => each.link.details.added else 0) == expected
   }
 }
 
@@ -43,7 +27,7 @@ test "a link has the most useful title and the cleanest address that it had" (st
   exports = exports_of(steps)
   entries = make_plan(exports.collect()).entries
   for page in Page.all {
-    for each in placed_links(page, entries) {
+    for each in links_to(page, entries) {
       expected = folded(exports.copies_of(page))
       expect each.link.details.title == expected.title.text
       expect each.link.address.written == expected.address()
@@ -55,7 +39,7 @@ test "a link ends in a folder that it was in" (steps: List<Step>) {
   exports = exports_of(steps)
   entries = make_plan(exports.collect()).entries
   for page in Page.all {
-    for each in placed_links(page, entries) {
+    for each in links_to(page, entries) {
       made_from = (each.folders.last()?.description else "0").lines()
       expect exports.copies_of(page).any(source => made_from.has("{source.folder}"))
     }
@@ -66,7 +50,7 @@ test "a link ends in the most specific of its folders" (steps: List<Step>) {
   exports = exports_of(steps)
   plan = make_plan(exports.collect())
   for page in Page.all {
-    for each in placed_links(page, plan.entries) {
+    for each in links_to(page, plan.entries) {
       copies = exports.copies_of(page)
       home = copies[exports.best_placed(plan.folders, copies)].folder
       expect each.folders.map(folder => folder.title).join("/")
@@ -82,12 +66,12 @@ test "a link is saved in the trash just if all the copies that count are there" 
   exports = exports_of(first + [Step.next_export] + others)
   found = exports.collect()
   for keep_first in [false, true] {
-    saved = read_tree(write_tree(make_plan(found, keep_first).entries)).entries
+    saved = read_back(make_plan(found, keep_first))
     for page in Page.all {
       copies = exports.copies_of(page)
       own = copies.filter(each => each.export == 0)
       counted = if keep_first and not own.is_empty() { own } else { copies }
-      for each in placed_links(page, saved) {
+      for each in links_to(page, saved) {
         expect each.folders.any(folder => folder.title == "Trash")
           == counted.all(source => exports.is_in_trash(source.folder))
       }
@@ -111,9 +95,7 @@ test "the report has a line for each copy that was folded away" (steps: List<Ste
 
 test "merging the result with itself changes nothing" (steps: List<Step>) {
   entries = make_plan(exports_of(steps).collect()).entries
-  var again = Collection()
-  for name in ["first", "second"] { again.add(name, Tree { entries }) }
-  expect make_plan(again).entries == entries
+  expect make_plan(collect_trees([Tree { entries }, Tree { entries }])).entries == entries
 }
 
 table Line | text: Str {
@@ -133,11 +115,7 @@ fn described_as(lines: [Line]) -> Text {
   "<DL><DT><A HREF=a>A</A><DD>{lines.map(line => line.text).join("\n")}</DL>"
 }
 
-fn merged_html(exports: [Text]) -> Text {
-  var found = Collection()
-  for html in exports { found.add("export", read_tree(html)) }
-  write_tree(make_plan(found).entries)
-}
+fn merged_html(exports: [Text]) -> Text { write_tree(make_plan(collect_html(exports)).entries) }
 
 fn description_in(html: Str) -> Text {
   tree = read_tree(html)

@@ -1,10 +1,8 @@
 // Tries keyword searches on generated copies of one link, from the HTML that's read to the HTML
 // that's written.
 import ./bookmarks { Entry, Link }
-import ./collection { Collection }
+import ./merges { collect_html, read_back }
 import ./plan { make_plan }
-import ./reader { read_tree }
-import ./writer { write_tree }
 
 // Both spellings of a slot are the same address, but a browser only fills in the plain one.
 table Site    | plain: Str                | escaped: Str {
@@ -34,9 +32,7 @@ fn Search.html(self, site: Site) -> Text {
 }
 
 fn saved_link(exports: [Text], keep_first: Bool) -> Link {
-  var found = Collection()
-  for html in exports { found.add("export", read_tree(html)) }
-  entries = read_tree(write_tree(make_plan(found, keep_first).entries)).entries
+  entries = read_back(make_plan(collect_html(exports), keep_first))
   [Entry { item: :link(link), .. }] = entries else panic("the copies are of one link")
   link
 }

@@ -1,8 +1,7 @@
 // A short way to write a tree in a test. "Work[ a b ] c" is a folder with two links, and then a
 // link.
 import ./addresses { Address }
-import ./bookmarks { Details, Entry, Link, Tree }
-import ./collection { Collection }
+import ./bookmarks { Details, Entry, Link }
 import ./writer { write_tree }
 
 pub const site = "http://x.org/"
@@ -57,13 +56,6 @@ pub fn link(word: Str) -> Link {
     address: Address("{site}{path}"),
     details: Details { title: (title else "").replace("_", " "), added: date?.to_int() },
   }
-}
-
-// The exports are named 1.html, 2.html and so on.
-pub fn collect(exports: [Str]) -> Collection {
-  var found = Collection()
-  for at, text in exports { found.add("{at + 1}.html", Tree { entries: tree(text) }) }
-  found
 }
 
 // The export that a sketch stands for.

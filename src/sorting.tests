@@ -1,11 +1,10 @@
 import ./addresses { Address }
 import ./bookmarks { Details, Link }
 import ./generated { exports_of }
+import ./merges { merged, placed_items, read_back }
 import ./plan { make_plan }
-import ./reader
 import ./report { describe }
-import ./sketches { collect, sketch, tree }
-import ./writer
+import ./sketches { sketch, tree }
 
 fn sorted(text: Str) -> Text { sketch(sort_tree(tree(text))) }
 
@@ -59,7 +58,7 @@ test "only what's directly on the toolbar stays as it was" {
   expect sorted(before) == after
 }
 
-// Each title has the position that the ticket's words give it.
+// Each title has the position that README.md's rules for --sort give it.
 table Title | text: Str | position: Int {
   sign      | "_"       | 1
   small     | "part"    | 2
@@ -137,34 +136,18 @@ test "any tree is sorted as a plain model says" (steps: List<Step>) {
     == entries_of(in_title_order(nodes), 0, sort: true)
 }
 
-fn merged(exports: [Str], keep_first: Bool) -> Text {
-  sketch(make_plan(collect(exports), keep_first, sort: true).entries)
-}
-
 test "a merge is sorted by the titles and the toolbar that are saved" {
   (exports, expected) = each(
     (["1|Pie 2|Untitled 3", "3|Jam 2|Apples"], "2 3 1"),
     (["Bar[ 1|Pie 2|Jam ]", "*Bar[ 3|Apples ]"], "Bar[ 1 2 3 ]"),
     (["Misc[ 3|Jam ] Tarts[ 1 2 ]", "Cakes[ 1 2 ]"], "Misc[ 3 ] Tarts[ 1 2 ]"),
   )
-  expect merged(exports, keep_first: each(false, true)) == expected
+  expect merged(exports, keep_first: each(false, true), sort: true) == expected
 }
 
 test "a link that follows the rest is sorted in among them" {
   exports = ["Food[ 1|B 2|D 3|E 4|F ]", "Old[ 1|B 2|D 5|C ]"]
-  expect merged(exports, keep_first: true) == "Food[ 1 5 2 3 4 ]"
-}
-
-// Each item with all of its details, after those of the folders that it's in.
-fn items_with_homes(entries: [Entry]) -> List<List<Item>> {
-  var path = List<Item>(), paths = List<List<Item>>()
-  for entry in entries {
-    path.truncate(entry.depth)
-    path.push(entry.item)
-    paths.push(path)
-  }
-
-  paths
+  expect merged(exports, keep_first: true, sort: true) == "Food[ 1 5 2 3 4 ]"
 }
 
 test "sorting a merge changes nothing but order" (steps: List<generated.Step>, keep_first: Bool) {
@@ -172,7 +155,7 @@ test "sorting a merge changes nothing but order" (steps: List<generated.Step>, k
   (usual, plan) = (make_plan(found, keep_first), make_plan(found, keep_first, sort: true))
   expect describe(found, plan) == describe(found, usual)
 
-  saved = items_with_homes(reader.read_tree(writer.write_tree(plan.entries)).entries)
+  saved = placed_items(read_back(plan))
   expect saved.size == usual.entries.size
-  for item in items_with_homes(usual.entries) { expect saved.count(each => each == item) == 1 }
+  for item in placed_items(usual.entries) { expect saved.count(each => each == item) == 1 }
 }

@@ -1,9 +1,5 @@
+import ./merges { collect, kept }
 import ./plan { make_plan }
-import ./sketches { collect, sketch }
-
-fn kept(exports: [Str]) -> Text {
-  sketch(make_plan(collect(exports), keep_first: true).entries)
-}
 
 // Too large to be paired with any of the old folders below.
 const grown = "1 2 3 4 5 6 7 8"
