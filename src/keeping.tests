@@ -1,8 +1,10 @@
+import server/scenarios { CommandResult, read_file, run_command, write_file }
 import ./bookmarks { Item, Tree }
 import ./generated { Page, Step, exports_of, first_steps, folded, page_of, seconds_of }
+import ./main { with_program }
 import ./merges { collect, collect_trees, kept, placed_items, read_back }
 import ./plan { make_plan }
-import ./sketches { tree }
+import ./sketches { html, list_of, tree }
 
 test "the first export's items come first, in their order, and what's added follows" {
   expect kept(["a Work[ b Tax[ c ] d ] e", "f Work[ New[ i ] h Tax[ g d c ] a ] Old[ e ]"])
@@ -120,4 +122,148 @@ test "each of the first export's folders is saved, and each page once" (steps: L
     expect entries.count(entry => entry.item is :link(link) and page_of(link) == page)
       == min(exports.copies_of(page).size, 1)
   }
+}
+
+test "the toolbar and its short titles only stay with --keep-first" with scenarios {
+  with_program(() => {
+    write_file("new.html", html("""
+      *Bookmarks_bar[ mail@1600000000|Mail maps@1600000000 me@1600000000|Home ] Work[
+      mail@1600000000|Inbox_-_Example_Mail 1@1600000000|Rota 2@1600000000|Untitled ]
+      """))
+    write_file("old.html", html("""
+      Work[ 3@1400000000|Page_3 Tools[ maps@1400000000|Maps_of_the_world
+      me@1400000000|My_own_site 1@1400000000|Rota_for_the_whole_team 2@1400000000|Page_2 ] ]
+      """))
+    with_option = """
+      Read 11 links from 2 exports, kept 6, and folded away 5 duplicates.
+
+      Folders left out because everything in them moved:
+        /Work/Tools
+
+      Links added:
+        http://x.org/3 "Page 3" (2014-05-13) is now in /Work
+
+      Duplicates:
+        http://x.org/mail "Mail" (2020-09-13) is now in /Bookmarks bar
+          kept   new.html:/Bookmarks bar: http://x.org/mail "Mail" (2020-09-13)
+          folded new.html:/Work: http://x.org/mail "Inbox - Example Mail" (2020-09-13)
+        http://x.org/maps "" (2014-05-13) is now in /Bookmarks bar
+          kept   new.html:/Bookmarks bar: http://x.org/maps "" (2020-09-13)
+          folded old.html:/Work/Tools: http://x.org/maps "Maps of the world" (2014-05-13)
+        http://x.org/me "Home" (2014-05-13) is now in /Bookmarks bar
+          kept   new.html:/Bookmarks bar: http://x.org/me "Home" (2020-09-13)
+          folded old.html:/Work/Tools: http://x.org/me "My own site" (2014-05-13)
+        http://x.org/1 "Rota" (2014-05-13) is now in /Work
+          kept   new.html:/Work: http://x.org/1 "Rota" (2020-09-13)
+          folded old.html:/Work/Tools: http://x.org/1 "Rota for the whole team" (2014-05-13)
+        http://x.org/2 "Page 2" (2014-05-13) is now in /Work
+          kept   new.html:/Work: http://x.org/2 "Untitled" (2020-09-13)
+          folded old.html:/Work/Tools: http://x.org/2 "Page 2" (2014-05-13)
+
+      """
+    expect run_command("new.html old.html --out merged.html --keep-first")
+      == CommandResult { stdout: with_option }
+
+    without = """
+      Read 11 links from 2 exports, kept 6, and folded away 5 duplicates.
+
+      Folders left out because everything in them moved:
+        /Bookmarks bar
+
+      Duplicates:
+        http://x.org/mail "Inbox - Example Mail" (2020-09-13) is now in /Work
+          folded new.html:/Bookmarks bar: http://x.org/mail "Mail" (2020-09-13)
+          kept   new.html:/Work: http://x.org/mail "Inbox - Example Mail" (2020-09-13)
+        http://x.org/maps "Maps of the world" (2014-05-13) is now in /Work/Tools
+          folded new.html:/Bookmarks bar: http://x.org/maps "" (2020-09-13)
+          kept   old.html:/Work/Tools: http://x.org/maps "Maps of the world" (2014-05-13)
+        http://x.org/me "My own site" (2014-05-13) is now in /Work/Tools
+          folded new.html:/Bookmarks bar: http://x.org/me "Home" (2020-09-13)
+          kept   old.html:/Work/Tools: http://x.org/me "My own site" (2014-05-13)
+        http://x.org/1 "Rota for the whole team" (2014-05-13) is now in /Work/Tools
+          folded new.html:/Work: http://x.org/1 "Rota" (2020-09-13)
+          kept   old.html:/Work/Tools: http://x.org/1 "Rota for the whole team" (2014-05-13)
+        http://x.org/2 "Page 2" (2014-05-13) is now in /Work/Tools
+          folded new.html:/Work: http://x.org/2 "Untitled" (2020-09-13)
+          kept   old.html:/Work/Tools: http://x.org/2 "Page 2" (2014-05-13)
+
+      """
+    expect run_command("new.html old.html --out usual.html") == CommandResult { stdout: without }
+  })
+}
+
+test "with --keep-first, the first export alone chooses between its folders, and all stay"
+    with scenarios {
+  with_program(() => {
+    write_file("new.html", html("""
+      Receipts[ 1|Page_1 2|Page_2 ] Tax[ 1|Page_1 2|Page_2 3|Page_3 ] Later[ 4|Page_4 ] Travel[
+      Spain[ 4|Page_4 ] ]
+      """))
+    write_file("old.html", html("Receipts[ 5|Page_5 6|Page_6 ]"))
+    stdout = """
+      Read 9 links from 2 exports, kept 6, and folded away 3 duplicates.
+
+      Links added:
+        http://x.org/5 "Page 5" (no date) is now in /Receipts
+        http://x.org/6 "Page 6" (no date) is now in /Receipts
+
+      Duplicates:
+        http://x.org/1 "Page 1" (no date) is now in /Receipts
+          kept   new.html:/Receipts: http://x.org/1 "Page 1" (no date)
+          folded new.html:/Tax: http://x.org/1 "Page 1" (no date)
+        http://x.org/2 "Page 2" (no date) is now in /Receipts
+          kept   new.html:/Receipts: http://x.org/2 "Page 2" (no date)
+          folded new.html:/Tax: http://x.org/2 "Page 2" (no date)
+        http://x.org/4 "Page 4" (no date) is now in /Travel/Spain
+          folded new.html:/Later: http://x.org/4 "Page 4" (no date)
+          kept   new.html:/Travel/Spain: http://x.org/4 "Page 4" (no date)
+
+      """
+    expect run_command("new.html old.html --out merged.html --keep-first")
+      == CommandResult { stdout }
+    expect read_file("merged.html") == html("""
+      Receipts[ 1|Page_1 2|Page_2 5|Page_5 6|Page_6 ] Tax[ 3|Page_3 ] Later[ ]
+      Travel[ Spain[ 4|Page_4 ] ]
+      """)
+  })
+}
+
+test "an added link that looks like one of the first export's is still saved" with scenarios {
+  with_program(() => {
+    write_file("new.html", list_of([
+      `<A HREF="https://www.a.example/guide/">Guide</A>`,
+      `<A HREF="https://a.example/guide">Guide again</A>`,
+      `<A HREF="https://b.example/?q=1" SHORTCUTURL="b">One</A>`,
+      `<A HREF="ftp://c.example/pub">Files</A>`,
+    ]))
+    write_file("old.html", list_of([
+      `<A HREF="http://A.example/guide?utm_source=mail">Old guide</A>`,
+      `<A HREF="http://b.example/?q=2">Two</A>`,
+      `<A HREF="https://b.example/?q=1" SHORTCUTURL="one">One</A>`,
+      `<A HREF="ftp://c.example/pub/">Old files</A>`,
+      `<A HREF="http://d.example/">D</A>`,
+      `<A HREF="https://d.example/">Safe D</A>`,
+    ]))
+    stdout = """
+      Read 10 links from 2 exports, kept 9, and folded away 1 duplicate.
+
+      Links added:
+        http://A.example/guide?utm_source=mail "Old guide" (no date) is now in /, and looks like https://www.a.example/guide/
+        http://b.example/?q=2 "Two" (no date) is now in /
+        ftp://c.example/pub/ "Old files" (no date) is now in /
+        http://d.example/ "D" (no date) is now in /
+        https://d.example/ "Safe D" (no date) is now in /
+
+      Keywords dropped:
+        https://b.example/?q=1 keeps "b" and loses "one"
+
+      Duplicates:
+        https://b.example/?q=1 "One" (no date) is now in /
+          kept   new.html:/: https://b.example/?q=1 "One" (no date)
+          folded old.html:/: https://b.example/?q=1 "One" (no date)
+
+      """
+    expect run_command("new.html old.html --out merged.html --keep-first")
+      == CommandResult { stdout }
+  })
 }

@@ -341,285 +341,6 @@ test "the folders for unfiled links become one, under the first one's name" with
   })
 }
 
-test "the toolbar and its short titles only stay with --keep-first" with scenarios {
-  with_program(() => {
-    write_file("new.html", html("""
-      *Bookmarks_bar[ mail@1600000000|Mail maps@1600000000 me@1600000000|Home ] Work[
-      mail@1600000000|Inbox_-_Example_Mail 1@1600000000|Rota 2@1600000000|Untitled ]
-      """))
-    write_file("old.html", html("""
-      Work[ 3@1400000000|Page_3 Tools[ maps@1400000000|Maps_of_the_world
-      me@1400000000|My_own_site 1@1400000000|Rota_for_the_whole_team 2@1400000000|Page_2 ] ]
-      """))
-    with_option = """
-      Read 11 links from 2 exports, kept 6, and folded away 5 duplicates.
-
-      Folders left out because everything in them moved:
-        /Work/Tools
-
-      Links added:
-        http://x.org/3 "Page 3" (2014-05-13) is now in /Work
-
-      Duplicates:
-        http://x.org/mail "Mail" (2020-09-13) is now in /Bookmarks bar
-          kept   new.html:/Bookmarks bar: http://x.org/mail "Mail" (2020-09-13)
-          folded new.html:/Work: http://x.org/mail "Inbox - Example Mail" (2020-09-13)
-        http://x.org/maps "" (2014-05-13) is now in /Bookmarks bar
-          kept   new.html:/Bookmarks bar: http://x.org/maps "" (2020-09-13)
-          folded old.html:/Work/Tools: http://x.org/maps "Maps of the world" (2014-05-13)
-        http://x.org/me "Home" (2014-05-13) is now in /Bookmarks bar
-          kept   new.html:/Bookmarks bar: http://x.org/me "Home" (2020-09-13)
-          folded old.html:/Work/Tools: http://x.org/me "My own site" (2014-05-13)
-        http://x.org/1 "Rota" (2014-05-13) is now in /Work
-          kept   new.html:/Work: http://x.org/1 "Rota" (2020-09-13)
-          folded old.html:/Work/Tools: http://x.org/1 "Rota for the whole team" (2014-05-13)
-        http://x.org/2 "Page 2" (2014-05-13) is now in /Work
-          kept   new.html:/Work: http://x.org/2 "Untitled" (2020-09-13)
-          folded old.html:/Work/Tools: http://x.org/2 "Page 2" (2014-05-13)
-
-      """
-    expect run_command("new.html old.html --out merged.html --keep-first")
-      == CommandResult { stdout: with_option }
-
-    without = """
-      Read 11 links from 2 exports, kept 6, and folded away 5 duplicates.
-
-      Folders left out because everything in them moved:
-        /Bookmarks bar
-
-      Duplicates:
-        http://x.org/mail "Inbox - Example Mail" (2020-09-13) is now in /Work
-          folded new.html:/Bookmarks bar: http://x.org/mail "Mail" (2020-09-13)
-          kept   new.html:/Work: http://x.org/mail "Inbox - Example Mail" (2020-09-13)
-        http://x.org/maps "Maps of the world" (2014-05-13) is now in /Work/Tools
-          folded new.html:/Bookmarks bar: http://x.org/maps "" (2020-09-13)
-          kept   old.html:/Work/Tools: http://x.org/maps "Maps of the world" (2014-05-13)
-        http://x.org/me "My own site" (2014-05-13) is now in /Work/Tools
-          folded new.html:/Bookmarks bar: http://x.org/me "Home" (2020-09-13)
-          kept   old.html:/Work/Tools: http://x.org/me "My own site" (2014-05-13)
-        http://x.org/1 "Rota for the whole team" (2014-05-13) is now in /Work/Tools
-          folded new.html:/Work: http://x.org/1 "Rota" (2020-09-13)
-          kept   old.html:/Work/Tools: http://x.org/1 "Rota for the whole team" (2014-05-13)
-        http://x.org/2 "Page 2" (2014-05-13) is now in /Work/Tools
-          folded new.html:/Work: http://x.org/2 "Untitled" (2020-09-13)
-          kept   old.html:/Work/Tools: http://x.org/2 "Page 2" (2014-05-13)
-
-      """
-    expect run_command("new.html old.html --out usual.html") == CommandResult { stdout: without }
-  })
-}
-
-test "with --keep-first, the first export alone chooses between its folders, and all stay"
-    with scenarios {
-  with_program(() => {
-    write_file("new.html", html("""
-      Receipts[ 1|Page_1 2|Page_2 ] Tax[ 1|Page_1 2|Page_2 3|Page_3 ] Later[ 4|Page_4 ] Travel[
-      Spain[ 4|Page_4 ] ]
-      """))
-    write_file("old.html", html("Receipts[ 5|Page_5 6|Page_6 ]"))
-    stdout = """
-      Read 9 links from 2 exports, kept 6, and folded away 3 duplicates.
-
-      Links added:
-        http://x.org/5 "Page 5" (no date) is now in /Receipts
-        http://x.org/6 "Page 6" (no date) is now in /Receipts
-
-      Duplicates:
-        http://x.org/1 "Page 1" (no date) is now in /Receipts
-          kept   new.html:/Receipts: http://x.org/1 "Page 1" (no date)
-          folded new.html:/Tax: http://x.org/1 "Page 1" (no date)
-        http://x.org/2 "Page 2" (no date) is now in /Receipts
-          kept   new.html:/Receipts: http://x.org/2 "Page 2" (no date)
-          folded new.html:/Tax: http://x.org/2 "Page 2" (no date)
-        http://x.org/4 "Page 4" (no date) is now in /Travel/Spain
-          folded new.html:/Later: http://x.org/4 "Page 4" (no date)
-          kept   new.html:/Travel/Spain: http://x.org/4 "Page 4" (no date)
-
-      """
-    expect run_command("new.html old.html --out merged.html --keep-first")
-      == CommandResult { stdout }
-    expect read_file("merged.html") == html("""
-      Receipts[ 1|Page_1 2|Page_2 5|Page_5 6|Page_6 ] Tax[ 3|Page_3 ] Later[ ]
-      Travel[ Spain[ 4|Page_4 ] ]
-      """)
-  })
-}
-
-test "stray links follow the rest, and merging the result again changes nothing" with scenarios {
-  with_program(() => {
-    write_file("new.html", html("Cooking[ 1|Page_1 2|Page_2 3|Page_3 4|Page_4 5|Page_5 6|Page_6 ]"))
-    write_file("old.html", html("""
-      Recipes[ 7@1400000000|Page_7 1|Page_1 2|Page_2 3|Page_3 Jam[ 8|Page_8 ] ] Food[ 4|Page_4
-      5|Page_5 9|Page_9 ]
-      """))
-    stdout = """
-      Read 14 links from 2 exports, kept 9, and folded away 5 duplicates.
-
-      Folders whose links followed the rest:
-        /Recipes to /Cooking, which had 3 of its 4 links
-        /Food to /Cooking, which had 2 of its 3 links
-
-      Folders left out because everything in them moved:
-        /Food
-
-      Links added:
-        http://x.org/7 "Page 7" (2014-05-13) is now in /Cooking
-        http://x.org/8 "Page 8" (no date) is now in /Recipes/Jam
-        http://x.org/9 "Page 9" (no date) is now in /Cooking
-
-      Duplicates:
-        http://x.org/1 "Page 1" (no date) is now in /Cooking
-          kept   new.html:/Cooking: http://x.org/1 "Page 1" (no date)
-          folded old.html:/Recipes: http://x.org/1 "Page 1" (no date)
-        http://x.org/2 "Page 2" (no date) is now in /Cooking
-          kept   new.html:/Cooking: http://x.org/2 "Page 2" (no date)
-          folded old.html:/Recipes: http://x.org/2 "Page 2" (no date)
-        http://x.org/3 "Page 3" (no date) is now in /Cooking
-          kept   new.html:/Cooking: http://x.org/3 "Page 3" (no date)
-          folded old.html:/Recipes: http://x.org/3 "Page 3" (no date)
-        http://x.org/4 "Page 4" (no date) is now in /Cooking
-          kept   new.html:/Cooking: http://x.org/4 "Page 4" (no date)
-          folded old.html:/Food: http://x.org/4 "Page 4" (no date)
-        http://x.org/5 "Page 5" (no date) is now in /Cooking
-          kept   new.html:/Cooking: http://x.org/5 "Page 5" (no date)
-          folded old.html:/Food: http://x.org/5 "Page 5" (no date)
-
-      """
-    expect run_command("new.html old.html --out merged.html --keep-first")
-      == CommandResult { stdout }
-
-    again = """
-      Read 23 links from 3 exports, kept 9, and folded away 14 duplicates.
-
-      Folders left out because everything in them moved:
-        /Food
-
-      Duplicates:
-        http://x.org/1 "Page 1" (no date) is now in /Cooking
-          kept   merged.html:/Cooking: http://x.org/1 "Page 1" (no date)
-          folded new.html:/Cooking: http://x.org/1 "Page 1" (no date)
-          folded old.html:/Recipes: http://x.org/1 "Page 1" (no date)
-        http://x.org/2 "Page 2" (no date) is now in /Cooking
-          kept   merged.html:/Cooking: http://x.org/2 "Page 2" (no date)
-          folded new.html:/Cooking: http://x.org/2 "Page 2" (no date)
-          folded old.html:/Recipes: http://x.org/2 "Page 2" (no date)
-        http://x.org/3 "Page 3" (no date) is now in /Cooking
-          kept   merged.html:/Cooking: http://x.org/3 "Page 3" (no date)
-          folded new.html:/Cooking: http://x.org/3 "Page 3" (no date)
-          folded old.html:/Recipes: http://x.org/3 "Page 3" (no date)
-        http://x.org/4 "Page 4" (no date) is now in /Cooking
-          kept   merged.html:/Cooking: http://x.org/4 "Page 4" (no date)
-          folded new.html:/Cooking: http://x.org/4 "Page 4" (no date)
-          folded old.html:/Food: http://x.org/4 "Page 4" (no date)
-        http://x.org/5 "Page 5" (no date) is now in /Cooking
-          kept   merged.html:/Cooking: http://x.org/5 "Page 5" (no date)
-          folded new.html:/Cooking: http://x.org/5 "Page 5" (no date)
-          folded old.html:/Food: http://x.org/5 "Page 5" (no date)
-        http://x.org/6 "Page 6" (no date) is now in /Cooking
-          kept   merged.html:/Cooking: http://x.org/6 "Page 6" (no date)
-          folded new.html:/Cooking: http://x.org/6 "Page 6" (no date)
-        http://x.org/7 "Page 7" (2014-05-13) is now in /Cooking
-          kept   merged.html:/Cooking: http://x.org/7 "Page 7" (2014-05-13)
-          folded old.html:/Recipes: http://x.org/7 "Page 7" (2014-05-13)
-        http://x.org/9 "Page 9" (no date) is now in /Cooking
-          kept   merged.html:/Cooking: http://x.org/9 "Page 9" (no date)
-          folded old.html:/Food: http://x.org/9 "Page 9" (no date)
-        http://x.org/8 "Page 8" (no date) is now in /Recipes/Jam
-          kept   merged.html:/Recipes/Jam: http://x.org/8 "Page 8" (no date)
-          folded old.html:/Recipes/Jam: http://x.org/8 "Page 8" (no date)
-
-      """
-    expect run_command("merged.html new.html old.html --out again.html --keep-first")
-      == CommandResult { stdout: again }
-    expect read_file("again.html") == read_file("merged.html")
-  })
-}
-
-test "no link follows into the toolbar, out of a catch-all or after only half" with scenarios {
-  with_program(() => {
-    write_file("new.html", html("""
-      *Bookmarks_bar[ 1|Page_1 2|Page_2 ] Travel[ 3|Page_3 4|Page_4 5|Page_5 6|Page_6 7|Page_7
-      ]
-      """))
-    write_file("old.html", html("""
-      Daily[ 1|Page_1 2|Page_2 8|Page_8 ] Trips[ 3|Page_3 4|Page_4 9|Page_9 10|Page_10 ]
-      Imported[ 5|Page_5 6|Page_6 11|Page_11 ]
-      """))
-    stdout = """
-      Read 17 links from 2 exports, kept 11, and folded away 6 duplicates.
-
-      Links added:
-        http://x.org/8 "Page 8" (no date) is now in /Daily
-        http://x.org/9 "Page 9" (no date) is now in /Trips
-        http://x.org/10 "Page 10" (no date) is now in /Trips
-        http://x.org/11 "Page 11" (no date) is now in /Imported
-
-      Duplicates:
-        http://x.org/1 "Page 1" (no date) is now in /Bookmarks bar
-          kept   new.html:/Bookmarks bar: http://x.org/1 "Page 1" (no date)
-          folded old.html:/Daily: http://x.org/1 "Page 1" (no date)
-        http://x.org/2 "Page 2" (no date) is now in /Bookmarks bar
-          kept   new.html:/Bookmarks bar: http://x.org/2 "Page 2" (no date)
-          folded old.html:/Daily: http://x.org/2 "Page 2" (no date)
-        http://x.org/3 "Page 3" (no date) is now in /Travel
-          kept   new.html:/Travel: http://x.org/3 "Page 3" (no date)
-          folded old.html:/Trips: http://x.org/3 "Page 3" (no date)
-        http://x.org/4 "Page 4" (no date) is now in /Travel
-          kept   new.html:/Travel: http://x.org/4 "Page 4" (no date)
-          folded old.html:/Trips: http://x.org/4 "Page 4" (no date)
-        http://x.org/5 "Page 5" (no date) is now in /Travel
-          kept   new.html:/Travel: http://x.org/5 "Page 5" (no date)
-          folded old.html:/Imported: http://x.org/5 "Page 5" (no date)
-        http://x.org/6 "Page 6" (no date) is now in /Travel
-          kept   new.html:/Travel: http://x.org/6 "Page 6" (no date)
-          folded old.html:/Imported: http://x.org/6 "Page 6" (no date)
-
-      """
-    expect run_command("new.html old.html --out merged.html --keep-first")
-      == CommandResult { stdout }
-  })
-}
-
-test "an added link that looks like one of the first export's is still saved" with scenarios {
-  with_program(() => {
-    write_file("new.html", list_of([
-      `<A HREF="https://www.a.example/guide/">Guide</A>`,
-      `<A HREF="https://a.example/guide">Guide again</A>`,
-      `<A HREF="https://b.example/?q=1" SHORTCUTURL="b">One</A>`,
-      `<A HREF="ftp://c.example/pub">Files</A>`,
-    ]))
-    write_file("old.html", list_of([
-      `<A HREF="http://A.example/guide?utm_source=mail">Old guide</A>`,
-      `<A HREF="http://b.example/?q=2">Two</A>`,
-      `<A HREF="https://b.example/?q=1" SHORTCUTURL="one">One</A>`,
-      `<A HREF="ftp://c.example/pub/">Old files</A>`,
-      `<A HREF="http://d.example/">D</A>`,
-      `<A HREF="https://d.example/">Safe D</A>`,
-    ]))
-    stdout = """
-      Read 10 links from 2 exports, kept 9, and folded away 1 duplicate.
-
-      Links added:
-        http://A.example/guide?utm_source=mail "Old guide" (no date) is now in /, and looks like https://www.a.example/guide/
-        http://b.example/?q=2 "Two" (no date) is now in /
-        ftp://c.example/pub/ "Old files" (no date) is now in /
-        http://d.example/ "D" (no date) is now in /
-        https://d.example/ "Safe D" (no date) is now in /
-
-      Keywords dropped:
-        https://b.example/?q=1 keeps "b" and loses "one"
-
-      Duplicates:
-        https://b.example/?q=1 "One" (no date) is now in /
-          kept   new.html:/: https://b.example/?q=1 "One" (no date)
-          folded old.html:/: https://b.example/?q=1 "One" (no date)
-
-      """
-    expect run_command("new.html old.html --out merged.html --keep-first")
-      == CommandResult { stdout }
-  })
-}
-
 // Merges this file into an empty export, so that "Links added" shows the file's order.
 fn links_listed_from(name: Str) -> Text {
   write_file("empty.html", html(""))

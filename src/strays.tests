@@ -1,5 +1,8 @@
+import server/scenarios { CommandResult, read_file, run_command, write_file }
+import ./main { with_program }
 import ./merges { collect, kept }
 import ./plan { make_plan }
+import ./sketches { html }
 
 // Too large to be paired with any of the old folders below.
 const grown = "1 2 3 4 5 6 7 8"
@@ -115,4 +118,139 @@ test "added links go to their usual homes, or follow just as a plain model says"
     home = expected.first_where(move => move.from == choice.folder)?.to else choice.folder
     expect plan.choices[at].folder == (stays_in.get(choice.link.address.key) else home)
   }
+}
+
+test "stray links follow the rest, and merging the result again changes nothing" with scenarios {
+  with_program(() => {
+    write_file("new.html", html("Cooking[ 1|Page_1 2|Page_2 3|Page_3 4|Page_4 5|Page_5 6|Page_6 ]"))
+    write_file("old.html", html("""
+      Recipes[ 7@1400000000|Page_7 1|Page_1 2|Page_2 3|Page_3 Jam[ 8|Page_8 ] ] Food[ 4|Page_4
+      5|Page_5 9|Page_9 ]
+      """))
+    stdout = """
+      Read 14 links from 2 exports, kept 9, and folded away 5 duplicates.
+
+      Folders whose links followed the rest:
+        /Recipes to /Cooking, which had 3 of its 4 links
+        /Food to /Cooking, which had 2 of its 3 links
+
+      Folders left out because everything in them moved:
+        /Food
+
+      Links added:
+        http://x.org/7 "Page 7" (2014-05-13) is now in /Cooking
+        http://x.org/8 "Page 8" (no date) is now in /Recipes/Jam
+        http://x.org/9 "Page 9" (no date) is now in /Cooking
+
+      Duplicates:
+        http://x.org/1 "Page 1" (no date) is now in /Cooking
+          kept   new.html:/Cooking: http://x.org/1 "Page 1" (no date)
+          folded old.html:/Recipes: http://x.org/1 "Page 1" (no date)
+        http://x.org/2 "Page 2" (no date) is now in /Cooking
+          kept   new.html:/Cooking: http://x.org/2 "Page 2" (no date)
+          folded old.html:/Recipes: http://x.org/2 "Page 2" (no date)
+        http://x.org/3 "Page 3" (no date) is now in /Cooking
+          kept   new.html:/Cooking: http://x.org/3 "Page 3" (no date)
+          folded old.html:/Recipes: http://x.org/3 "Page 3" (no date)
+        http://x.org/4 "Page 4" (no date) is now in /Cooking
+          kept   new.html:/Cooking: http://x.org/4 "Page 4" (no date)
+          folded old.html:/Food: http://x.org/4 "Page 4" (no date)
+        http://x.org/5 "Page 5" (no date) is now in /Cooking
+          kept   new.html:/Cooking: http://x.org/5 "Page 5" (no date)
+          folded old.html:/Food: http://x.org/5 "Page 5" (no date)
+
+      """
+    expect run_command("new.html old.html --out merged.html --keep-first")
+      == CommandResult { stdout }
+
+    again = """
+      Read 23 links from 3 exports, kept 9, and folded away 14 duplicates.
+
+      Folders left out because everything in them moved:
+        /Food
+
+      Duplicates:
+        http://x.org/1 "Page 1" (no date) is now in /Cooking
+          kept   merged.html:/Cooking: http://x.org/1 "Page 1" (no date)
+          folded new.html:/Cooking: http://x.org/1 "Page 1" (no date)
+          folded old.html:/Recipes: http://x.org/1 "Page 1" (no date)
+        http://x.org/2 "Page 2" (no date) is now in /Cooking
+          kept   merged.html:/Cooking: http://x.org/2 "Page 2" (no date)
+          folded new.html:/Cooking: http://x.org/2 "Page 2" (no date)
+          folded old.html:/Recipes: http://x.org/2 "Page 2" (no date)
+        http://x.org/3 "Page 3" (no date) is now in /Cooking
+          kept   merged.html:/Cooking: http://x.org/3 "Page 3" (no date)
+          folded new.html:/Cooking: http://x.org/3 "Page 3" (no date)
+          folded old.html:/Recipes: http://x.org/3 "Page 3" (no date)
+        http://x.org/4 "Page 4" (no date) is now in /Cooking
+          kept   merged.html:/Cooking: http://x.org/4 "Page 4" (no date)
+          folded new.html:/Cooking: http://x.org/4 "Page 4" (no date)
+          folded old.html:/Food: http://x.org/4 "Page 4" (no date)
+        http://x.org/5 "Page 5" (no date) is now in /Cooking
+          kept   merged.html:/Cooking: http://x.org/5 "Page 5" (no date)
+          folded new.html:/Cooking: http://x.org/5 "Page 5" (no date)
+          folded old.html:/Food: http://x.org/5 "Page 5" (no date)
+        http://x.org/6 "Page 6" (no date) is now in /Cooking
+          kept   merged.html:/Cooking: http://x.org/6 "Page 6" (no date)
+          folded new.html:/Cooking: http://x.org/6 "Page 6" (no date)
+        http://x.org/7 "Page 7" (2014-05-13) is now in /Cooking
+          kept   merged.html:/Cooking: http://x.org/7 "Page 7" (2014-05-13)
+          folded old.html:/Recipes: http://x.org/7 "Page 7" (2014-05-13)
+        http://x.org/9 "Page 9" (no date) is now in /Cooking
+          kept   merged.html:/Cooking: http://x.org/9 "Page 9" (no date)
+          folded old.html:/Food: http://x.org/9 "Page 9" (no date)
+        http://x.org/8 "Page 8" (no date) is now in /Recipes/Jam
+          kept   merged.html:/Recipes/Jam: http://x.org/8 "Page 8" (no date)
+          folded old.html:/Recipes/Jam: http://x.org/8 "Page 8" (no date)
+
+      """
+    expect run_command("merged.html new.html old.html --out again.html --keep-first")
+      == CommandResult { stdout: again }
+    expect read_file("again.html") == read_file("merged.html")
+  })
+}
+
+test "no link follows into the toolbar, out of a catch-all or after only half" with scenarios {
+  with_program(() => {
+    write_file("new.html", html("""
+      *Bookmarks_bar[ 1|Page_1 2|Page_2 ] Travel[ 3|Page_3 4|Page_4 5|Page_5 6|Page_6 7|Page_7
+      ]
+      """))
+    write_file("old.html", html("""
+      Daily[ 1|Page_1 2|Page_2 8|Page_8 ] Trips[ 3|Page_3 4|Page_4 9|Page_9 10|Page_10 ]
+      Imported[ 5|Page_5 6|Page_6 11|Page_11 ]
+      """))
+    stdout = """
+      Read 17 links from 2 exports, kept 11, and folded away 6 duplicates.
+
+      Links added:
+        http://x.org/8 "Page 8" (no date) is now in /Daily
+        http://x.org/9 "Page 9" (no date) is now in /Trips
+        http://x.org/10 "Page 10" (no date) is now in /Trips
+        http://x.org/11 "Page 11" (no date) is now in /Imported
+
+      Duplicates:
+        http://x.org/1 "Page 1" (no date) is now in /Bookmarks bar
+          kept   new.html:/Bookmarks bar: http://x.org/1 "Page 1" (no date)
+          folded old.html:/Daily: http://x.org/1 "Page 1" (no date)
+        http://x.org/2 "Page 2" (no date) is now in /Bookmarks bar
+          kept   new.html:/Bookmarks bar: http://x.org/2 "Page 2" (no date)
+          folded old.html:/Daily: http://x.org/2 "Page 2" (no date)
+        http://x.org/3 "Page 3" (no date) is now in /Travel
+          kept   new.html:/Travel: http://x.org/3 "Page 3" (no date)
+          folded old.html:/Trips: http://x.org/3 "Page 3" (no date)
+        http://x.org/4 "Page 4" (no date) is now in /Travel
+          kept   new.html:/Travel: http://x.org/4 "Page 4" (no date)
+          folded old.html:/Trips: http://x.org/4 "Page 4" (no date)
+        http://x.org/5 "Page 5" (no date) is now in /Travel
+          kept   new.html:/Travel: http://x.org/5 "Page 5" (no date)
+          folded old.html:/Imported: http://x.org/5 "Page 5" (no date)
+        http://x.org/6 "Page 6" (no date) is now in /Travel
+          kept   new.html:/Travel: http://x.org/6 "Page 6" (no date)
+          folded old.html:/Imported: http://x.org/6 "Page 6" (no date)
+
+      """
+    expect run_command("new.html old.html --out merged.html --keep-first")
+      == CommandResult { stdout }
+  })
 }
