@@ -1,3 +1,7 @@
+import server/scenarios { CommandResult, run_command, write_file }
+import ./main { with_program }
+import ./sketches { list_of }
+
 fn are_equivalent(first: Str, second: Str) -> Bool { Address(first).key == Address(second).key }
 
 test "spellings of one address are equivalent" {
@@ -147,4 +151,29 @@ test "the tracking parameters are exactly those that README.md lists" {
   listed = after.cut('.').0.words().filter(word => word != "and")
   expect listed.map(word => word.trim_chars(",").trim_chars("`")).join(" ")
     == tracking_names.join(" ")
+}
+
+test "a bookmarklet is kept once, however its code is escaped" with scenarios {
+  with_program(() => {
+    write_file("new", list_of([
+      `<A HREF="javascript:say(%22a%20b%22,%27c%27)" ADD_DATE="1600000000">Say</A>`,
+      `<A HREF="data:text/plain,a%20b">Note</A>`,
+    ]))
+    write_file("old", list_of([
+      `<A HREF="JavaScript:say(&quot;a b&quot;,&#x27;c&#x27;)" ADD_DATE="1400000000">Say it</A>`,
+      `<A HREF="javascript:say(%22a%2520b%22,%27c%27)">Say</A>`,
+      `<A HREF="javascript:Say(&quot;a b&quot;,&#x27;c&#x27;)">Say</A>`,
+      `<A HREF="data:text/plain,a b">Note</A>`,
+    ]))
+    stdout = """
+      Read 6 links from 2 exports, kept 5, and folded away 1 duplicate.
+
+      Duplicates:
+        javascript:say(%22a%20b%22,%27c%27) "Say it" (2014-05-13) is now in /
+          kept   new:/: javascript:say(%22a%20b%22,%27c%27) "Say" (2020-09-13)
+          folded old:/: JavaScript:say("a b",'c') "Say it" (2014-05-13)
+
+      """
+    expect run_command("new old -o all") == CommandResult { stdout }
+  })
 }

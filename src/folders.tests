@@ -1,6 +1,9 @@
+import server/scenarios { CommandResult, read_file, run_command, write_file }
 import ./drawers { Drawers, collect_drawers, overlap_of, source_of }
 import ./generated { Exports, Page, Step, exports_of }
+import ./main { with_program }
 import ./merges { collect }
+import ./sketches { html }
 
 // Lists each merged folder as the names that it had, after its parent's name.
 fn merged(exports: [Str]) -> Text {
@@ -256,4 +259,22 @@ test "alike folders only give way to pairs that are at least as good" (all: Draw
       expect ours.has_any(theirs)
     }
   }
+}
+
+test "the folders for unfiled links become one, under the first one's name" with scenarios {
+  with_program(() => {
+    write_file("new", html("~Other_Bookmarks[ 1|One 2|Two ]"))
+    write_file("old", html("~Weitere_Lesezeichen[ 1|One ]"))
+    stdout = """
+      Read 3 links from 2 exports, kept 2, and folded away 1 duplicate.
+
+      Duplicates:
+        http://x.org/1 "One" (no date) is now in /Other Bookmarks
+          kept   new:/Other Bookmarks: http://x.org/1 "One" (no date)
+          folded old:/Weitere Lesezeichen: http://x.org/1 "One" (no date)
+
+      """
+    expect run_command("new old -o all") == CommandResult { stdout }
+    expect read_file("all") == read_file("new")
+  })
 }

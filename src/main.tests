@@ -255,31 +255,6 @@ test "just the exports with an open list or none are named, in order" (exports: 
   })
 }
 
-test "a bookmarklet is kept once, however its code is escaped" with scenarios {
-  with_program(() => {
-    write_file("new", list_of([
-      `<A HREF="javascript:say(%22a%20b%22,%27c%27)" ADD_DATE="1600000000">Say</A>`,
-      `<A HREF="data:text/plain,a%20b">Note</A>`,
-    ]))
-    write_file("old", list_of([
-      `<A HREF="JavaScript:say(&quot;a b&quot;,&#x27;c&#x27;)" ADD_DATE="1400000000">Say it</A>`,
-      `<A HREF="javascript:say(%22a%2520b%22,%27c%27)">Say</A>`,
-      `<A HREF="javascript:Say(&quot;a b&quot;,&#x27;c&#x27;)">Say</A>`,
-      `<A HREF="data:text/plain,a b">Note</A>`,
-    ]))
-    stdout = """
-      Read 6 links from 2 exports, kept 5, and folded away 1 duplicate.
-
-      Duplicates:
-        javascript:say(%22a%20b%22,%27c%27) "Say it" (2014-05-13) is now in /
-          kept   new:/: javascript:say(%22a%20b%22,%27c%27) "Say" (2020-09-13)
-          folded old:/: JavaScript:say("a b",'c') "Say it" (2014-05-13)
-
-      """
-    expect run_command("new old -o all") == CommandResult { stdout }
-  })
-}
-
 test "a link keeps its first keyword, and the report has the others" with scenarios {
   with_program(() => {
     exports = [
@@ -320,138 +295,6 @@ test "a description that a later one has all of is left out" with scenarios {
     write_file("old", list_of(["<A HREF=a>A</A><DD>one\ntwo"]))
     expect run_command("new old -o all").exit_code == 0
     expect (read_file("all") else "").contains("<DD>one&#10;two\n")
-  })
-}
-
-test "the folders for unfiled links become one, under the first one's name" with scenarios {
-  with_program(() => {
-    write_file("new", html("~Other_Bookmarks[ 1|One 2|Two ]"))
-    write_file("old", html("~Weitere_Lesezeichen[ 1|One ]"))
-    stdout = """
-      Read 3 links from 2 exports, kept 2, and folded away 1 duplicate.
-
-      Duplicates:
-        http://x.org/1 "One" (no date) is now in /Other Bookmarks
-          kept   new:/Other Bookmarks: http://x.org/1 "One" (no date)
-          folded old:/Weitere Lesezeichen: http://x.org/1 "One" (no date)
-
-      """
-    expect run_command("new old -o all") == CommandResult { stdout }
-    expect read_file("all") == read_file("new")
-  })
-}
-
-// Merges this file into an empty export, so that "Links added" shows the file's order.
-fn links_listed_from(name: Str) -> Text {
-  write_file("empty.html", html(""))
-  outcome = run_command("empty.html {name} --keep-first --out listed.html")
-  expect outcome.exit_code == 0
-  outcome.stdout.cut_text("\n\nLinks added:\n").1 else ""
-}
-
-test "a jumble of two exports is only sorted with --sort, and has one report" with scenarios {
-  with_program(() => {
-    write_file("new.html", html("""
-      weather|Weather Work[ wiki|wiki pay|Payroll ] cooking[ soup@1600000000|Soup
-      pasta|pasta_bake ] bank|Bank
-      """))
-    write_file("old.html", html("""
-      Cooking[ soup@1400000000|Leek_soup pie|Apple_pie Baking[ scones|Scones bread|Bread ] ]
-      Travel[ rail|Trains ] news|news
-      """))
-    stdout = """
-      Read 12 links from 2 exports, kept 11, and folded away 1 duplicate.
-
-      Duplicates:
-        http://x.org/soup "Leek soup" (2014-05-13) is now in /cooking
-          kept   new.html:/cooking: http://x.org/soup "Soup" (2020-09-13)
-          folded old.html:/Cooking: http://x.org/soup "Leek soup" (2014-05-13)
-
-      """
-    expect run_command("new.html old.html --out sorted.html --sort") == CommandResult { stdout }
-    expect read_file("sorted.html") == html("""
-      cooking[ Baking[ bread|Bread scones|Scones ] pie|Apple_pie soup@1400000000|Leek_soup
-      pasta|pasta_bake ] Travel[ rail|Trains ] Work[ pay|Payroll wiki|wiki ] bank|Bank news|news
-      weather|Weather
-      """)
-
-    expect run_command("new.html old.html --out usual.html") == CommandResult { stdout }
-    expect read_file("usual.html") == html("""
-      weather|Weather Work[ wiki|wiki pay|Payroll ] cooking[ soup@1400000000|Leek_soup
-      pasta|pasta_bake pie|Apple_pie Baking[ scones|Scones bread|Bread ] ] bank|Bank
-      Travel[ rail|Trains ] news|news
-      """)
-  })
-}
-
-test "with --sort, ties and the toolbar keep their order, and no title goes last" with scenarios {
-  with_program(() => {
-    // A sketch would turn the underscore into a space.
-    one = html("""
-      Reading[ blank-b eclair|Éclair 9|Part_9 notes-b|notes zucchini|Zucchini 10|Part_10
-      notes-a|NOTES part|Part blank-a under|draft ] *Bookmarks_bar[ mail|Mail Tools[ timer|Timer
-      calc|Calculator ] maps cal|Calendar ] Art[ art|Gallery ]
-      """)
-    write_file("one.html", one.replace(">draft<", ">_draft<"))
-    write_file("two.html", html("*Bookmarks_Toolbar[ atlas|Atlas ] Reading[ notes-0|Notes ]"))
-    stdout = "Read 18 links from 2 exports, kept 18, and folded away 0 duplicates.\n"
-    expect run_command("one.html two.html --out merged.html --sort") == CommandResult { stdout }
-    expect links_listed_from("merged.html") == """
-        http://x.org/art "Gallery" (no date) is now in /Art
-        http://x.org/mail "Mail" (no date) is now in /Bookmarks bar
-        http://x.org/calc "Calculator" (no date) is now in /Bookmarks bar/Tools
-        http://x.org/timer "Timer" (no date) is now in /Bookmarks bar/Tools
-        http://x.org/maps "" (no date) is now in /Bookmarks bar
-        http://x.org/cal "Calendar" (no date) is now in /Bookmarks bar
-        http://x.org/atlas "Atlas" (no date) is now in /Bookmarks bar
-        http://x.org/under "_draft" (no date) is now in /Reading
-        http://x.org/notes-b "notes" (no date) is now in /Reading
-        http://x.org/notes-a "NOTES" (no date) is now in /Reading
-        http://x.org/notes-0 "Notes" (no date) is now in /Reading
-        http://x.org/part "Part" (no date) is now in /Reading
-        http://x.org/10 "Part 10" (no date) is now in /Reading
-        http://x.org/9 "Part 9" (no date) is now in /Reading
-        http://x.org/zucchini "Zucchini" (no date) is now in /Reading
-        http://x.org/eclair "Éclair" (no date) is now in /Reading
-        http://x.org/blank-b "" (no date) is now in /Reading
-        http://x.org/blank-a "" (no date) is now in /Reading
-
-      """
-  })
-}
-
-test "with --keep-first and --sort, what's added is sorted in among my own" with scenarios {
-  with_program(() => {
-    write_file("new.html", html("""
-      *Bookmarks_bar[ mail|Mail cal|Calendar ] Work[ wiki@1600000000|Wiki expenses|Expenses
-      Tax[ return|Tax_return ] ]
-      """))
-    write_file("old.html", html("""
-      *Bookmarks_bar[ atlas|Atlas ] Work[ pay|Payroll wiki@1400000000|All_about_our_wiki
-      Clients[ acme|Acme ] ] Garden[ seeds|Seeds ]
-      """))
-    stdout = """
-      Read 10 links from 2 exports, kept 9, and folded away 1 duplicate.
-
-      Links added:
-        http://x.org/atlas "Atlas" (no date) is now in /Bookmarks bar
-        http://x.org/pay "Payroll" (no date) is now in /Work
-        http://x.org/acme "Acme" (no date) is now in /Work/Clients
-        http://x.org/seeds "Seeds" (no date) is now in /Garden
-
-      Duplicates:
-        http://x.org/wiki "Wiki" (2014-05-13) is now in /Work
-          kept   new.html:/Work: http://x.org/wiki "Wiki" (2020-09-13)
-          folded old.html:/Work: http://x.org/wiki "All about our wiki" (2014-05-13)
-
-      """
-    expect run_command("new.html old.html --out merged.html --keep-first --sort")
-      == CommandResult { stdout }
-    expect read_file("merged.html") == html("""
-      *Bookmarks_bar[ mail|Mail cal|Calendar atlas|Atlas ] Garden[ seeds|Seeds ] Work[
-      Clients[ acme|Acme ] Tax[ return|Tax_return ] expenses|Expenses pay|Payroll
-      wiki@1400000000|Wiki ]
-      """)
   })
 }
 
@@ -669,37 +512,5 @@ test "a description keeps its words and its lines, whatever markup it has" with 
       "<A HREF=f>F</A><DD>Serves 4\n2 eggs",
       "<A HREF=g>G</A><DD>Serves 4\n2 eggs",
     ]))
-  })
-}
-
-test "an address with no scheme doesn't beat a real title" with scenarios {
-  with_program(() => {
-    write_file("new.html", list_of([
-      `<A HREF="https://food.example/pie">www.food.example/recipes/2014/pie.html</A>`,
-      `<A HREF="https://www.food.example/soup">Food.example/soup?utm_source=mail</A>`,
-      `<A HREF="https://dev.example/guide">Guide</A>`,
-      `<A HREF="https://food.example/stew">Untitled</A>`,
-    ]))
-    write_file("old.html", list_of([
-      `<A HREF="https://food.example/pie">Apple pie</A>`,
-      `<A HREF="https://www.food.example/soup">Leek soup</A>`,
-      `<A HREF="https://dev.example/guide">Node.js/Express</A>`,
-      `<A HREF="https://food.example/stew">food.example/recipes/stew.html</A>`,
-    ]))
-    expect run_command("new.html old.html --out merged.html").exit_code == 0
-    expect saved_tree("merged.html") == saved_tree("old.html")
-  })
-}
-
-test "with --keep-first, an address with no scheme is replaced, except on the toolbar"
-    with scenarios {
-  with_program(() => {
-    write_file("new.html", html("""
-      *Bookmarks_bar[ mail|www.x.org/inbox ] pie|x.org/recipes/2014/pie.html guide|Node.js/Express
-      """))
-    write_file("old.html", html("mail|My_mail pie|Apple_pie guide|A_long_guide_to_web_servers"))
-    expect run_command("new.html old.html --out merged.html --keep-first").exit_code == 0
-    expect read_file("merged.html")
-      == html("*Bookmarks_bar[ mail|www.x.org/inbox ] pie|Apple_pie guide|Node.js/Express")
   })
 }

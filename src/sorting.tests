@@ -1,10 +1,12 @@
+import server/scenarios { CommandResult, read_file, run_command, write_file }
 import ./addresses { Address }
 import ./bookmarks { Details, Link }
 import ./generated { exports_of }
+import ./main { with_program }
 import ./merges { merged, placed_items, read_back }
 import ./plan { make_plan }
 import ./report { describe }
-import ./sketches { sketch, tree }
+import ./sketches { html, sketch, tree }
 
 fn sorted(text: Str) -> Text { sketch(sort_tree(tree(text))) }
 
@@ -158,4 +160,118 @@ test "sorting a merge changes nothing but order" (steps: List<generated.Step>, k
   saved = placed_items(read_back(plan))
   expect saved.size == usual.entries.size
   for item in placed_items(usual.entries) { expect saved.count(each => each == item) == 1 }
+}
+
+test "a jumble of two exports is only sorted with --sort, and has one report" with scenarios {
+  with_program(() => {
+    write_file("new.html", html("""
+      weather|Weather Work[ wiki|wiki pay|Payroll ] cooking[ soup@1600000000|Soup
+      pasta|pasta_bake ] bank|Bank
+      """))
+    write_file("old.html", html("""
+      Cooking[ soup@1400000000|Leek_soup pie|Apple_pie Baking[ scones|Scones bread|Bread ] ]
+      Travel[ rail|Trains ] news|news
+      """))
+    stdout = """
+      Read 12 links from 2 exports, kept 11, and folded away 1 duplicate.
+
+      Duplicates:
+        http://x.org/soup "Leek soup" (2014-05-13) is now in /cooking
+          kept   new.html:/cooking: http://x.org/soup "Soup" (2020-09-13)
+          folded old.html:/Cooking: http://x.org/soup "Leek soup" (2014-05-13)
+
+      """
+    expect run_command("new.html old.html --out sorted.html --sort") == CommandResult { stdout }
+    expect read_file("sorted.html") == html("""
+      cooking[ Baking[ bread|Bread scones|Scones ] pie|Apple_pie soup@1400000000|Leek_soup
+      pasta|pasta_bake ] Travel[ rail|Trains ] Work[ pay|Payroll wiki|wiki ] bank|Bank news|news
+      weather|Weather
+      """)
+
+    expect run_command("new.html old.html --out usual.html") == CommandResult { stdout }
+    expect read_file("usual.html") == html("""
+      weather|Weather Work[ wiki|wiki pay|Payroll ] cooking[ soup@1400000000|Leek_soup
+      pasta|pasta_bake pie|Apple_pie Baking[ scones|Scones bread|Bread ] ] bank|Bank
+      Travel[ rail|Trains ] news|news
+      """)
+  })
+}
+
+// Merges this file into an empty export, so that "Links added" shows the file's order.
+fn links_listed_from(name: Str) -> Text {
+  write_file("empty.html", html(""))
+  outcome = run_command("empty.html {name} --keep-first --out listed.html")
+  expect outcome.exit_code == 0
+  outcome.stdout.cut_text("\n\nLinks added:\n").1 else ""
+}
+
+test "with --sort, ties and the toolbar keep their order, and no title goes last" with scenarios {
+  with_program(() => {
+    // A sketch would turn the underscore into a space.
+    one = html("""
+      Reading[ blank-b eclair|Éclair 9|Part_9 notes-b|notes zucchini|Zucchini 10|Part_10
+      notes-a|NOTES part|Part blank-a under|draft ] *Bookmarks_bar[ mail|Mail Tools[ timer|Timer
+      calc|Calculator ] maps cal|Calendar ] Art[ art|Gallery ]
+      """)
+    write_file("one.html", one.replace(">draft<", ">_draft<"))
+    write_file("two.html", html("*Bookmarks_Toolbar[ atlas|Atlas ] Reading[ notes-0|Notes ]"))
+    stdout = "Read 18 links from 2 exports, kept 18, and folded away 0 duplicates.\n"
+    expect run_command("one.html two.html --out merged.html --sort") == CommandResult { stdout }
+    expect links_listed_from("merged.html") == """
+        http://x.org/art "Gallery" (no date) is now in /Art
+        http://x.org/mail "Mail" (no date) is now in /Bookmarks bar
+        http://x.org/calc "Calculator" (no date) is now in /Bookmarks bar/Tools
+        http://x.org/timer "Timer" (no date) is now in /Bookmarks bar/Tools
+        http://x.org/maps "" (no date) is now in /Bookmarks bar
+        http://x.org/cal "Calendar" (no date) is now in /Bookmarks bar
+        http://x.org/atlas "Atlas" (no date) is now in /Bookmarks bar
+        http://x.org/under "_draft" (no date) is now in /Reading
+        http://x.org/notes-b "notes" (no date) is now in /Reading
+        http://x.org/notes-a "NOTES" (no date) is now in /Reading
+        http://x.org/notes-0 "Notes" (no date) is now in /Reading
+        http://x.org/part "Part" (no date) is now in /Reading
+        http://x.org/10 "Part 10" (no date) is now in /Reading
+        http://x.org/9 "Part 9" (no date) is now in /Reading
+        http://x.org/zucchini "Zucchini" (no date) is now in /Reading
+        http://x.org/eclair "Éclair" (no date) is now in /Reading
+        http://x.org/blank-b "" (no date) is now in /Reading
+        http://x.org/blank-a "" (no date) is now in /Reading
+
+      """
+  })
+}
+
+test "with --keep-first and --sort, what's added is sorted in among my own" with scenarios {
+  with_program(() => {
+    write_file("new.html", html("""
+      *Bookmarks_bar[ mail|Mail cal|Calendar ] Work[ wiki@1600000000|Wiki expenses|Expenses
+      Tax[ return|Tax_return ] ]
+      """))
+    write_file("old.html", html("""
+      *Bookmarks_bar[ atlas|Atlas ] Work[ pay|Payroll wiki@1400000000|All_about_our_wiki
+      Clients[ acme|Acme ] ] Garden[ seeds|Seeds ]
+      """))
+    stdout = """
+      Read 10 links from 2 exports, kept 9, and folded away 1 duplicate.
+
+      Links added:
+        http://x.org/atlas "Atlas" (no date) is now in /Bookmarks bar
+        http://x.org/pay "Payroll" (no date) is now in /Work
+        http://x.org/acme "Acme" (no date) is now in /Work/Clients
+        http://x.org/seeds "Seeds" (no date) is now in /Garden
+
+      Duplicates:
+        http://x.org/wiki "Wiki" (2014-05-13) is now in /Work
+          kept   new.html:/Work: http://x.org/wiki "Wiki" (2020-09-13)
+          folded old.html:/Work: http://x.org/wiki "All about our wiki" (2014-05-13)
+
+      """
+    expect run_command("new.html old.html --out merged.html --keep-first --sort")
+      == CommandResult { stdout }
+    expect read_file("merged.html") == html("""
+      *Bookmarks_bar[ mail|Mail cal|Calendar atlas|Atlas ] Garden[ seeds|Seeds ] Work[
+      Clients[ acme|Acme ] Tax[ return|Tax_return ] expenses|Expenses pay|Payroll
+      wiki@1400000000|Wiki ]
+      """)
+  })
 }

@@ -1,6 +1,8 @@
+import server/scenarios { read_file, run_command, write_file }
 import ./addresses { Address }
 import ./bookmarks { Details }
-import ./sketches { link }
+import ./main { saved_tree, with_program }
+import ./sketches { html, link, list_of }
 
 test "the more useful title wins, whichever comes first" {
   (worse, better) = each(
@@ -92,4 +94,36 @@ test "a title that has a space, or starts with anything else, is a real one" (si
 
 test "an address with no host gives no title the look of one" {
   expect has_real_title(titled(each("file:///pie", "about:blank", "javascript:go()"), "/r/pie"))
+}
+
+test "an address with no scheme doesn't beat a real title" with scenarios {
+  with_program(() => {
+    write_file("new.html", list_of([
+      `<A HREF="https://food.example/pie">www.food.example/recipes/2014/pie.html</A>`,
+      `<A HREF="https://www.food.example/soup">Food.example/soup?utm_source=mail</A>`,
+      `<A HREF="https://dev.example/guide">Guide</A>`,
+      `<A HREF="https://food.example/stew">Untitled</A>`,
+    ]))
+    write_file("old.html", list_of([
+      `<A HREF="https://food.example/pie">Apple pie</A>`,
+      `<A HREF="https://www.food.example/soup">Leek soup</A>`,
+      `<A HREF="https://dev.example/guide">Node.js/Express</A>`,
+      `<A HREF="https://food.example/stew">food.example/recipes/stew.html</A>`,
+    ]))
+    expect run_command("new.html old.html --out merged.html").exit_code == 0
+    expect saved_tree("merged.html") == saved_tree("old.html")
+  })
+}
+
+test "with --keep-first, an address with no scheme is replaced, except on the toolbar"
+    with scenarios {
+  with_program(() => {
+    write_file("new.html", html("""
+      *Bookmarks_bar[ mail|www.x.org/inbox ] pie|x.org/recipes/2014/pie.html guide|Node.js/Express
+      """))
+    write_file("old.html", html("mail|My_mail pie|Apple_pie guide|A_long_guide_to_web_servers"))
+    expect run_command("new.html old.html --out merged.html --keep-first").exit_code == 0
+    expect read_file("merged.html")
+      == html("*Bookmarks_bar[ mail|www.x.org/inbox ] pie|Apple_pie guide|Node.js/Express")
+  })
 }
