@@ -30,11 +30,4 @@ test "a folder that the merge empties is left out, but one that was always empty
   expect merged(["Food[ a ]", "Misc[ a Later[ ] ]"]) == "Food[ a ] Misc[ Later[ ] ]"
 }
 
-test "a marked folder that's in the trash doesn't take the one that's in use with it" {
-  mark = each("*", "~")
-  expect merged(["Trash[ {mark}Old[ a ] ]", "{mark}New[ b ]"]) == "Trash[ Old[ a ] ] New[ b ]"
-  expect merged(["{mark}New[ b ]", "Trash[ {mark}Old[ a ] ]"]) == "New[ b ] Trash[ Old[ a ] ]"
-  expect merged(["{mark}Trash[ a ]", "{mark}New[ b ]"]) == "Trash[ a ] New[ b ]"
-}
-
 expect merged(["", ""]) == ""

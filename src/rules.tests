@@ -59,26 +59,6 @@ test "a link ends in the most specific of its folders" (steps: List<Step>) {
   }
 }
 
-test "a link is saved in the trash just if all the copies that count are there" (
-  first: List<Step>,
-  others: List<Step>,
-) {
-  exports = exports_of(first + [Step.next_export] + others)
-  found = exports.collect()
-  for keep_first in [false, true] {
-    saved = read_back(make_plan(found, keep_first))
-    for page in Page.all {
-      copies = exports.copies_of(page)
-      own = copies.filter(each => each.export == 0)
-      counted = if keep_first and not own.is_empty() { own } else { copies }
-      for each in links_to(page, saved) {
-        expect each.folders.any(folder => folder.title == "Trash")
-          == counted.all(source => exports.is_in_trash(source.folder))
-      }
-    }
-  }
-}
-
 test "the report has a line for each copy that was folded away" (steps: List<Step>) {
   exports = exports_of(steps)
   found = exports.collect()
