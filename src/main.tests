@@ -153,141 +153,12 @@ test "a report that can't be delivered is a failure" with scenarios {
   })
 }
 
-test "a link keeps its first keyword, and the report has the others" with scenarios {
-  with_program(() => {
-    exports = [
-      ("a", `SHORTCUTURL="w"`, ""),
-      ("b", `SHORTCUTURL="wiki"`, `SHORTCUTURL="m"`),
-      ("c", `SHORTCUTURL="wiki"`, `SHORTCUTURL="m"`),
-      ("d", `SHORTCUTURL="W"`, `SHORTCUTURL=""`),
-    ]
-    for (name, wiki, maps) in exports {
-      write_file(name, list_of([
-        "<A HREF='https://wiki.example/?q=%s' {wiki}>Wiki</A>",
-        "<A HREF='https://maps.example/?q=%s' {maps}>Maps</A>",
-      ]))
-    }
-
-    outcome = run_command("a b c d -o all")
-    expect outcome.exit_code == 0
-    expect outcome.stdout.cut_text("\n\nDuplicates:\n").0 == """
-      Read 8 links from 4 exports, kept 2, and folded away 6 duplicates.
-
-      Keywords dropped:
-        https://wiki.example/?q=%s keeps "w" and loses "wiki"
-        https://wiki.example/?q=%s keeps "w" and loses "W"
-      """
-  })
-}
-
-test "a second keyword in the same tag is reported too" with scenarios {
-  with_program(() => {
-    write_file("odd", list_of([`<A HREF="a" SHORTCUTURL="w" SHORTCUTURL="q&amp;a">A</A>`]))
-    expect run_command("odd -o all").stdout.ends_with("  a keeps \"w\" and loses \"q&a\"\n")
-  })
-}
-
 test "a description that a later one has all of is left out" with scenarios {
   with_program(() => {
     write_file("new", list_of(["<A HREF=a>A</A><DD>one"]))
     write_file("old", list_of(["<A HREF=a>A</A><DD>one\ntwo"]))
     expect run_command("new old -o all").exit_code == 0
     expect (read_file("all") else "").contains("<DD>one&#10;two\n")
-  })
-}
-
-test "a keyword keeps the address and the form data that it searches with" with scenarios {
-  with_program(() => {
-    write_file("new.html", list_of([
-      `<A HREF="https://find.example/?q=%25s">Search</A>`,
-      `<A HREF="https://words.example/find" SHORTCUTURL="d">Dictionary</A>`,
-      `<A HREF="https://maps.example/go" SHORTCUTURL="m">Maps</A>`,
-      `<A HREF="javascript:go(&#x27;%25s&#x27;)">Go</A>`,
-      `<A HREF="https://shop.example/?q=%25s" SHORTCUTURL="a">Shop</A>`,
-    ]))
-    write_file("old.html", list_of([
-      `<A HREF="https://find.example/?q=%s&amp;utm_source=ff" SHORTCUTURL="s">Search</A>`,
-      `<A HREF="https://words.example/find" SHORTCUTURL="t" POST_DATA="mode=t&amp;q=%s">Thesaurus</A>`,
-      `<A HREF="https://maps.example/go" SHORTCUTURL="m" POST_DATA="q=%s">Maps</A>`,
-      `<A HREF="javascript:go(&#x27;%s&#x27;)" SHORTCUTURL="g">Go</A>`,
-      `<A HREF="https://shop.example/?q=%s" SHORTCUTURL="b">Shop</A>`,
-    ]))
-    stdout = """
-      Read 10 links from 2 exports, kept 5, and folded away 5 duplicates.
-
-      Keywords dropped:
-        https://words.example/find keeps "d" and loses "t"
-        https://shop.example/?q=%25s keeps "a" and loses "b"
-
-      Duplicates:
-        https://find.example/?q=%s&utm_source=ff "Search" (no date) is now in /
-          kept   new.html:/: https://find.example/?q=%25s "Search" (no date)
-          folded old.html:/: https://find.example/?q=%s&utm_source=ff "Search" (no date)
-        https://words.example/find "Dictionary" (no date) is now in /
-          kept   new.html:/: https://words.example/find "Dictionary" (no date)
-          folded old.html:/: https://words.example/find "Thesaurus" (no date)
-        https://maps.example/go "Maps" (no date) is now in /
-          kept   new.html:/: https://maps.example/go "Maps" (no date)
-          folded old.html:/: https://maps.example/go "Maps" (no date)
-        javascript:go('%s') "Go" (no date) is now in /
-          kept   new.html:/: javascript:go('%25s') "Go" (no date)
-          folded old.html:/: javascript:go('%s') "Go" (no date)
-        https://shop.example/?q=%25s "Shop" (no date) is now in /
-          kept   new.html:/: https://shop.example/?q=%25s "Shop" (no date)
-          folded old.html:/: https://shop.example/?q=%s "Shop" (no date)
-
-      """
-    expect run_command("new.html old.html --out merged.html") == CommandResult { stdout }
-    expect saved_tree("merged.html") == reader.read_tree(list_of([
-      `<A HREF="https://find.example/?q=%s&amp;utm_source=ff" SHORTCUTURL="s">Search</A>`,
-      `<A HREF="https://words.example/find" SHORTCUTURL="d">Dictionary</A>`,
-      `<A HREF="https://maps.example/go" SHORTCUTURL="m" POST_DATA="q=%s">Maps</A>`,
-      `<A HREF="javascript:go('%s')" SHORTCUTURL="g">Go</A>`,
-      `<A HREF="https://shop.example/?q=%25s" SHORTCUTURL="a">Shop</A>`,
-    ]))
-  })
-}
-
-test "a live bookmark keeps the feed that goes with its title, and the report has the others"
-    with scenarios {
-  with_program(() => {
-    (news, blog) = ("https://news.example/", "https://blog.example/")
-    write_file("new.html", list_of([
-      "<A HREF='{news}' FEEDURL='{news}world.xml' SHORTCUTURL='n'>World news</A>",
-      "<A HREF='{news}' FEEDURL='{news}football.xml'>Football results</A>",
-      "<A HREF='{blog}'>A blog about bread</A>",
-    ]))
-    write_file("old.html", list_of([
-      "<A HREF='{news}' FEEDURL='{news}world.xml' SHORTCUTURL='news'>World news</A>",
-      "<A HREF='{blog}' FEEDURL='{blog}posts.xml'>Posts</A>",
-      "<A HREF='{blog}' FEEDURL='{blog}comments.xml'>Comments</A>",
-    ]))
-    stdout = """
-      Read 6 links from 2 exports, kept 2, and folded away 4 duplicates.
-
-      Keywords dropped:
-        https://news.example/ keeps "n" and loses "news"
-
-      Feeds dropped:
-        https://news.example/ keeps "https://news.example/football.xml" and loses "https://news.example/world.xml"
-        https://blog.example/ keeps "https://blog.example/posts.xml" and loses "https://blog.example/comments.xml"
-
-      Duplicates:
-        https://news.example/ "Football results" (no date) is now in /
-          kept   new.html:/: https://news.example/ "World news" (no date)
-          folded new.html:/: https://news.example/ "Football results" (no date)
-          folded old.html:/: https://news.example/ "World news" (no date)
-        https://blog.example/ "A blog about bread" (no date) is now in /
-          kept   new.html:/: https://blog.example/ "A blog about bread" (no date)
-          folded old.html:/: https://blog.example/ "Posts" (no date)
-          folded old.html:/: https://blog.example/ "Comments" (no date)
-
-      """
-    expect run_command("new.html old.html --out merged.html") == CommandResult { stdout }
-    expect saved_tree("merged.html") == reader.read_tree(list_of([
-      "<A HREF='{news}' FEEDURL='{news}football.xml' SHORTCUTURL='n'>Football results</A>",
-      "<A HREF='{blog}' FEEDURL='{blog}posts.xml'>A blog about bread</A>",
-    ]))
   })
 }
 

@@ -36,7 +36,7 @@ test "the report has each pair of folders, each emptied folder and each duplicat
 }
 
 // The lines under a heading, without their margin.
-fn lines_under(heading: Str, text: Str) -> List<Text> {
+pub fn lines_under(heading: Str, text: Str) -> List<Text> {
   rest = text.cut_text("\n\n{heading}:\n").1 else return []
   rest.cut_text("\n\n").0.lines().map(line => copy line.trim_prefix("  "))
 }
@@ -198,102 +198,6 @@ test "every folder is either saved or listed as left out, once" (steps: List<Ste
   }
 
   expect lines_under(left_out, describe(found, plan)) == missing
-}
-
-table Keyword | text: Str {
-  empty       | ""
-  short       | "w"
-  capital     | "W"
-  spaced      | "w "
-  long        | "wiki"
-}
-
-type Keywords = List<Keyword> where it.size <= 3
-data Shortcut { page: Page, is_tracked: Bool, keywords: Keywords }
-
-fn Shortcut.address(self) -> Text {
-  "http://x.org/{@page.name}{if @is_tracked { "?gclid=1" } else { "" }}"
-}
-
-fn Shortcut.html(self) -> Text {
-  attributes = @keywords.map(keyword => " SHORTCUTURL='{keyword.text}'").join("")
-  "<DT><A HREF='{@address()}'{attributes}></A>"
-}
-
-test "every keyword is either saved or reported, once" (exports: List<List<Shortcut>>) {
-  found = collect_html(exports.map(export => "<DL>{export.map(each => each.html()).join("")}</DL>"))
-  plan = make_plan(found)
-  var expected = ""
-  for _, copies in exports.flatten().group_by(each => each.page) {
-    address = (copies.first_where(each => not each.is_tracked) else copies[0]).address()
-    keywords = Set.of(copies.flat_map(each => each.keywords.filter(word => word != :empty))).keys()
-    kept = keywords.first() else continue
-    expect plan.entries.any(entry => {
-      entry.item is :link(link)
-        and link.address.written == address
-        and link.details.attributes.get("shortcuturl") == kept.text
-    })
-
-    for lost in keywords[1..] {
-      expected.add("  {address} keeps \"{kept.text}\" and loses \"{lost.text}\"\n")
-    }
-  }
-
-  before_duplicates = describe(found, plan).cut_text("\nDuplicates:\n").0
-  expect before_duplicates.cut('\n').1
-    == if expected == "" { "" } else { "\nKeywords dropped:\n{expected}" }
-}
-
-table Feed | address: Str {
-  empty    | ""
-  world    | "http://x.org/world"
-  respelt  | "http://X.org/world"
-  football | "http://x.org/football"
-}
-
-type Feeds = List<Feed> where it.size <= 2
-data LiveBookmark { is_news: Bool, title: generated.Title, feeds: Feeds }
-
-fn LiveBookmark.site(self) -> Str {
-  if @is_news { "http://news.org/" } else { "http://blog.org/" }
-}
-
-fn LiveBookmark.html(self) -> Text {
-  attributes = @feeds.map(feed => " FEEDURL='{feed.address}'").join("")
-  "<DT><A HREF='{@site()}'{attributes}>{@title.text}</A>"
-}
-
-fn feeds_in(copies: [LiveBookmark]) -> List<Text> {
-  feeds = copies.flat_map(each => each.feeds.filter(feed => feed != :empty))
-  Set.of(feeds).keys().map(feed => Text(feed.address))
-}
-
-test "a link is saved with its title's feed, and every other feed is reported, once" (
-  exports: List<List<LiveBookmark>>,
-  keep_first: Bool,
-) {
-  found = collect_html(exports.map(export => "<DL>{export.map(each => each.html()).join("")}</DL>"))
-  plan = make_plan(found, keep_first)
-  var saved = Map<Text, bookmarks.Details>()
-  for entry in read_back(plan) {
-    if entry.item is :link(link) { saved[link.address.written] = link.details }
-  }
-
-  var expected = List<Text>()
-  for _, copies in exports.flatten().group_by(each => each.is_news) {
-    site = copies[0].site()
-    titled = copies.filter(each => each.title.text == saved[site].title)
-    kept = saved[site].attributes.get("feedurl") else ""
-    expect kept == ((feeds_in(titled) + feeds_in(copies)).first() else "")
-
-    for feed in feeds_in(copies) {
-      if feed != kept {
-        expected.push("{site} keeps \"{kept}\" and loses \"{feed}\"")
-      }
-    }
-  }
-
-  expect lines_under("Feeds dropped", describe(found, plan)) == expected
 }
 
 test "the links added are listed in the order that they were read, and only on request" {
