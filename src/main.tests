@@ -1,8 +1,9 @@
-// These tests run the real main on a simulated machine.
+// These tests run the real main on a simulated machine, to see what it saves and what it refuses.
+// Whole runs that are about one rule of the merge are with that rule's other tests.
 import server/scenarios {
   CommandResult, check_all_or_nothing, read_file, run_command, start_command, write_file,
 }
-import ./sketches { html, list_of, tree }
+import ./sketches { html, tree }
 
 // Runs a scene on a machine that has the program and no exports.
 pub fn with_program(scene: fn()) { scenarios.run(main, autostart: false, scene) }
@@ -150,38 +151,5 @@ test "a report that can't be delivered is a failure" with scenarios {
     process.close_output()
     expect process.wait_for_exit(1m) == 1
     expect read_file("all") == html(merged)
-  })
-}
-
-test "a description that a later one has all of is left out" with scenarios {
-  with_program(() => {
-    write_file("new", list_of(["<A HREF=a>A</A><DD>one"]))
-    write_file("old", list_of(["<A HREF=a>A</A><DD>one\ntwo"]))
-    expect run_command("new old -o all").exit_code == 0
-    expect (read_file("all") else "").contains("<DD>one&#10;two\n")
-  })
-}
-
-test "a description keeps its words and its lines, whatever markup it has" with scenarios {
-  with_program(() => {
-    write_file("new.html", list_of([
-      `<A HREF=a>A</A><DD>See <a href="https://b.example/">this</a> first. Code 4711.`,
-      "<A HREF=c>C</A><DD>above<hr>below",
-      "<A HREF=d>D</A><DD>Serves 4<p>2 eggs</p><p>Flour</p>",
-      "<A HREF=e>E</A><DD>Serves 4&#13;2 eggs",
-      "<A HREF=f>F</A><DD>Serves 4\r2 eggs",
-      "<A HREF=g>G</A><DD>Serves 4<DD>2 eggs",
-    ]))
-    stdout = "Read 7 links from 1 export, kept 7, and folded away 0 duplicates.\n"
-    expect run_command("new.html --out merged.html") == CommandResult { stdout }
-    expect saved_tree("merged.html") == reader.read_tree(list_of([
-      "<A HREF=a>A</A><DD>See this first. Code 4711.",
-      `<A HREF="https://b.example/">this</A>`,
-      "<A HREF=c>C</A><DD>above\nbelow",
-      "<A HREF=d>D</A><DD>Serves 4\n2 eggs\nFlour",
-      "<A HREF=e>E</A><DD>Serves 4\n2 eggs",
-      "<A HREF=f>F</A><DD>Serves 4\n2 eggs",
-      "<A HREF=g>G</A><DD>Serves 4\n2 eggs",
-    ]))
   })
 }
