@@ -177,3 +177,34 @@ test "a bookmarklet is kept once, however its code is escaped" with scenarios {
     expect run_command("new old -o all") == CommandResult { stdout }
   })
 }
+
+test "a merge folds the spellings of one page, and no others" with scenarios {
+  with_program(() => {
+    write_file("new.html", list_of([
+      `<A HREF="https://x.example/a/b?utm_source=mail&amp;p=1#top">One</A>`,
+      `<A HREF="https://x.example/a%2Fb">Two</A>`,
+      `<A HREF="https://x.example/c?gclid=1;p=2">Three</A>`,
+      `<A HREF="https://x.example/~ann">Four</A>`,
+    ]))
+    write_file("old.html", list_of([
+      `<A HREF="HTTPS://X.example:443/a/./c/../b?p=1#top">One</A>`,
+      `<A HREF="https://x.example/a/b">Five</A>`,
+      `<A HREF="https://x.example/c">Six</A>`,
+      `<A HREF="https://x.example/%7eann">Four</A>`,
+      `<A HREF="https://x.example/~Ann">Seven</A>`,
+    ]))
+    stdout = """
+      Read 9 links from 2 exports, kept 7, and folded away 2 duplicates.
+
+      Duplicates:
+        HTTPS://X.example:443/a/./c/../b?p=1#top "One" (no date) is now in /
+          kept   new.html:/: https://x.example/a/b?utm_source=mail&p=1#top "One" (no date)
+          folded old.html:/: HTTPS://X.example:443/a/./c/../b?p=1#top "One" (no date)
+        https://x.example/~ann "Four" (no date) is now in /
+          kept   new.html:/: https://x.example/~ann "Four" (no date)
+          folded old.html:/: https://x.example/%7eann "Four" (no date)
+
+      """
+    expect run_command("new.html old.html --out merged.html") == CommandResult { stdout }
+  })
+}

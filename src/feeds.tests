@@ -103,3 +103,37 @@ test "a live bookmark keeps the feed that goes with its title, and the report ha
     ]))
   })
 }
+
+test "with --keep-first, the feed goes with my title, even if its tag gives it second"
+    with scenarios {
+  with_program(() => {
+    write_file("new.html", list_of([
+      `<A HREF="https://news.example/" FEEDURL="" FEEDURL="https://news.example/world.xml" SHORTCUTURL="n" SHORTCUTURL="news">World</A>`,
+    ]))
+    write_file("old.html", list_of([
+      `<A HREF="https://news.example/" FEEDURL="https://news.example/football.xml" FEEDURL="https://news.example/golf.xml">Football results</A>`,
+      `<A FEEDURL="https://blog.example/posts.xml">Posts</A>`,
+    ]))
+    stdout = """
+      Read 3 links from 2 exports, kept 2, and folded away 1 duplicate.
+
+      Links added:
+        https://blog.example/posts.xml "Posts" (no date) is now in /
+
+      Keywords dropped:
+        https://news.example/ keeps "n" and loses "news"
+
+      Feeds dropped:
+        https://news.example/ keeps "https://news.example/world.xml" and loses "https://news.example/football.xml"
+        https://news.example/ keeps "https://news.example/world.xml" and loses "https://news.example/golf.xml"
+
+      Duplicates:
+        https://news.example/ "World" (no date) is now in /
+          kept   new.html:/: https://news.example/ "World" (no date)
+          folded old.html:/: https://news.example/ "Football results" (no date)
+
+      """
+    expect run_command("new.html old.html --out merged.html --keep-first")
+      == CommandResult { stdout }
+  })
+}

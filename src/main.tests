@@ -124,6 +124,30 @@ test "a file is only overwritten on request, and an export never is" with scenar
   })
 }
 
+fn all_files() -> Map<Text, List<u8>> { scenarios.main_host().edit_disk(disk => copy disk.files) }
+
+test "a run that's refused creates no file and changes none" with scenarios {
+  with_program(() => {
+    write_file("new.html", html("1@1600000000|Page_1"))
+    write_file("old.html", html("2|Page_2 3|Page_3").replace(`/2">`, "/2>"))
+    write_file("precious.html", "precious\n")
+    (command, message) = each(
+      (
+        "new.html --out precious.html",
+        "precious.html already exists; add --replace to overwrite it",
+      ),
+      ("new.html --out ./new.html --replace", "new.html is an export, so it can't be the output"),
+      (
+        "new.html old.html --out merged.html",
+        "old.html: line 6: a tag is cut off, is garbled or has a stray quote",
+      ),
+    )
+    before = all_files()
+    expect run_command(command) == failure(message)
+    expect all_files() == before
+  })
+}
+
 test "whatever fails, the output is the old file or the whole new one" with scenarios {
   with_exports(() => {
     write_file("all", "old")

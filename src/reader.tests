@@ -1,4 +1,6 @@
-import ./sketches { sketch }
+import server/scenarios { CommandResult, run_command, write_file }
+import ./main { with_program }
+import ./sketches { list_of, sketch }
 
 const firefox = """
   <!DOCTYPE NETSCAPE-Bookmark-file-1>
@@ -285,4 +287,42 @@ test "a date is read exactly, in any unit" (seconds: bookmarks.Date) {
   unit = each("", ".25", "999", "999999")
   if unit.starts_with("9") and seconds < 100_000_000 { return }
   expect parse_date("{seconds}{unit}") == seconds
+}
+
+test "dates in any unit are compared, and an export needs no outer list" with scenarios {
+  with_program(() => {
+    write_file("new.html", list_of([
+      `<A HREF="https://x.example/1" ADD_DATE="1600000000">One</A>`,
+      `<A HREF="https://x.example/2" ADD_DATE="0">Two</A>`,
+      `<A HREF="https://x.example/3" ADD_DATE="12.03.2021">Three</A>`,
+    ]))
+    write_file(
+      "old.html",
+      """
+        <!DOCTYPE NETSCAPE-Bookmark-file-1>
+        <DT><H3>Work</H3>
+        <DL><p>
+        <DT><A HREF="https://x.example/1" ADD_DATE="1400000000123">One</A>
+        <DT><A HREF="https://x.example/2" ADD_DATE="1500000000123456">Two</A>
+        </DL><p>
+        <DT><A HREF="https://x.example/3" ADD_DATE="-5">Three</A>
+        """,
+    )
+    stdout = """
+      Read 6 links from 2 exports, kept 3, and folded away 3 duplicates.
+
+      Duplicates:
+        https://x.example/1 "One" (2014-05-13) is now in /Work
+          folded new.html:/: https://x.example/1 "One" (2020-09-13)
+          kept   old.html:/Work: https://x.example/1 "One" (2014-05-13)
+        https://x.example/2 "Two" (2017-07-14) is now in /Work
+          folded new.html:/: https://x.example/2 "Two" (no date)
+          kept   old.html:/Work: https://x.example/2 "Two" (2017-07-14)
+        https://x.example/3 "Three" (no date) is now in /
+          kept   new.html:/: https://x.example/3 "Three" (no date)
+          folded old.html:/: https://x.example/3 "Three" (no date)
+
+      """
+    expect run_command("new.html old.html --out merged.html") == CommandResult { stdout }
+  })
 }

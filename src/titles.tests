@@ -1,4 +1,4 @@
-import server/scenarios { read_file, run_command, write_file }
+import server/scenarios { CommandResult, read_file, run_command, write_file }
 import ./addresses { Address }
 import ./bookmarks { Details }
 import ./main { saved_tree, with_program }
@@ -125,5 +125,46 @@ test "with --keep-first, an address with no scheme is replaced, except on the to
     expect run_command("new.html old.html --out merged.html --keep-first").exit_code == 0
     expect read_file("merged.html")
       == html("*Bookmarks_bar[ mail|www.x.org/inbox ] pie|Apple_pie guide|Node.js/Express")
+  })
+}
+
+test "each kind of address loses to a real title, and beats a placeholder" with scenarios {
+  with_program(() => {
+    write_file("new.html", list_of([
+      `<A HREF="https://x.example/caf%C3%A9%20au%20lait">x.example/café au lait</A>`,
+      `<A HREF="https://x.example/2">https://other.example/moved/here</A>`,
+      `<A HREF="https://x.example/3">Just a moment...</A>`,
+      `<A HREF="https://me@x.example:8080/4">x.example/old/page.html</A>`,
+      `<A HREF="https://x.example/5">Why https:// is slow</A>`,
+    ]))
+    write_file("old.html", list_of([
+      `<A HREF="https://x.example/caf%C3%A9%20au%20lait">Coffee</A>`,
+      `<A HREF="https://x.example/2">Two</A>`,
+      `<A HREF="https://x.example/3">x.example</A>`,
+      `<A HREF="https://me@x.example:8080/4">Four</A>`,
+      `<A HREF="https://x.example/5">Five</A>`,
+    ]))
+    stdout = """
+      Read 10 links from 2 exports, kept 5, and folded away 5 duplicates.
+
+      Duplicates:
+        https://x.example/caf%C3%A9%20au%20lait "Coffee" (no date) is now in /
+          kept   new.html:/: https://x.example/caf%C3%A9%20au%20lait "x.example/café au lait" (no date)
+          folded old.html:/: https://x.example/caf%C3%A9%20au%20lait "Coffee" (no date)
+        https://x.example/2 "Two" (no date) is now in /
+          kept   new.html:/: https://x.example/2 "https://other.example/moved/here" (no date)
+          folded old.html:/: https://x.example/2 "Two" (no date)
+        https://x.example/3 "x.example" (no date) is now in /
+          kept   new.html:/: https://x.example/3 "Just a moment..." (no date)
+          folded old.html:/: https://x.example/3 "x.example" (no date)
+        https://me@x.example:8080/4 "Four" (no date) is now in /
+          kept   new.html:/: https://me@x.example:8080/4 "x.example/old/page.html" (no date)
+          folded old.html:/: https://me@x.example:8080/4 "Four" (no date)
+        https://x.example/5 "Why https:// is slow" (no date) is now in /
+          kept   new.html:/: https://x.example/5 "Why https:// is slow" (no date)
+          folded old.html:/: https://x.example/5 "Five" (no date)
+
+      """
+    expect run_command("new.html old.html --out merged.html") == CommandResult { stdout }
   })
 }

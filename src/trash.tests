@@ -130,3 +130,41 @@ test "with --keep-first, only what I've deleted stays in my trash, and nothing f
       == CommandResult { stdout }
   })
 }
+
+test "the links in a folder's trash count when that folder is paired" with scenarios {
+  with_program(() => {
+    write_file("new.html", html("""
+      Home[ Trash[ soup|Soup pie|Pie stew|Stew ] ] Trash[ *Old_bar[ mail|Mail ] ]
+      """))
+    write_file("old.html", html("""
+      Recipes[ soup|Soup pie|Pie stew|Stew bread|Bread ] *Bookmarks_bar[ mail|Mail ]
+      """))
+    stdout = """
+      Read 9 links from 2 exports, kept 5, and folded away 4 duplicates.
+
+      Folders paired by their contents:
+        new.html:/Home and old.html:/Recipes share 3 of 4 links
+
+      Folders left out because everything in them moved:
+        /Home/Trash
+        /Trash
+        /Trash/Old bar
+
+      Duplicates:
+        http://x.org/soup "Soup" (no date) is now in /Home
+          folded new.html:/Home/Trash: http://x.org/soup "Soup" (no date)
+          kept   old.html:/Recipes: http://x.org/soup "Soup" (no date)
+        http://x.org/pie "Pie" (no date) is now in /Home
+          folded new.html:/Home/Trash: http://x.org/pie "Pie" (no date)
+          kept   old.html:/Recipes: http://x.org/pie "Pie" (no date)
+        http://x.org/stew "Stew" (no date) is now in /Home
+          folded new.html:/Home/Trash: http://x.org/stew "Stew" (no date)
+          kept   old.html:/Recipes: http://x.org/stew "Stew" (no date)
+        http://x.org/mail "Mail" (no date) is now in /Bookmarks bar
+          folded new.html:/Trash/Old bar: http://x.org/mail "Mail" (no date)
+          kept   old.html:/Bookmarks bar: http://x.org/mail "Mail" (no date)
+
+      """
+    expect run_command("new.html old.html --out merged.html") == CommandResult { stdout }
+  })
+}
