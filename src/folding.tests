@@ -1,4 +1,7 @@
-import ./sketches { link }
+import ./merges { collect_html }
+import ./plan { make_plan }
+import ./sketches { link, list_of }
+import ./writer { write_tree }
 
 fn fold(words: Str) -> Link { fold_links(words.words().map(word => link(word))) }
 
@@ -33,4 +36,32 @@ test "descriptions and tags are pooled, and other attributes keep their first va
 test "a description stays if it takes two others to make it up" {
   copies = [noted("a\nb", []), noted("c\nd", []), noted(each("b\nc", "b\n\nc"), [])]
   expect fold_details(copies, "").description == "a\nb\nc\nd\n{copies[2].description}"
+}
+
+// The row that's saved for these copies of one link or folder, without its margin.
+fn saved_row(rows: [Str]) -> Text {
+  html = write_tree(make_plan(collect_html([list_of(rows)])).entries)
+  (html.cut_text("<DT>").1 else panic("nothing was saved")).cut('\n').0
+}
+
+test "an attribute that a tag gives again only counts if it's a link's keyword, form or feed" {
+  (row, expected) = each(
+    (`<A HREF=a ICON="" ICON=i TAGS=x TAGS=y>`, `<A HREF="a" ICON="" TAGS="x"></A>`),
+    (`<A HREF=a HREF=a ADD_DATE=2 ADD_DATE=1>`, `<A HREF="a" ADD_DATE="2"></A>`),
+    (`<A HREF=a POST_DATA="" POST_DATA=q>`, `<A HREF="a" POST_DATA=""></A>`),
+    (`<A HREF=a FEEDURL="" FEEDURL=f>`, `<A HREF="a" FEEDURL="f"></A>`),
+    (
+      `<A HREF=a POST_DATA="" SHORTCUTURL="" POST_DATA=q SHORTCUTURL=w>`,
+      `<A HREF="a" POST_DATA="q" SHORTCUTURL="w"></A>`,
+    ),
+    (`<H3 SHORTCUTURL="" SHORTCUTURL=w ID=1 ID=2>`, `<H3 SHORTCUTURL="" ID="1"></H3>`),
+  )
+  expect saved_row([row]) == expected
+}
+
+test "attributes are saved in the order that they were first read, even if they were empty" {
+  expect saved_row([
+    `<A HREF=a TAGS="," FEEDURL="" POST_DATA=q SHORTCUTURL="" ICON="">`,
+    `<A HREF=a ID=1 ICON=i SHORTCUTURL=w FEEDURL=f>`,
+  ]) == `<A HREF="a" TAGS="," FEEDURL="f" SHORTCUTURL="w" ICON="i" ID="1"></A>`
 }

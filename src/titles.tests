@@ -92,6 +92,22 @@ test "a title that has a space, or starts with anything else, is a real one" (si
   expect has_real_title(titled(site.address, title))
 }
 
+test "after a scheme, only a plain space makes a title a real one" {
+  expect has_real_title(titled("https://x.org/", "https://y.org/ is down"))
+  expect not has_real_title(titled("https://x.org/", "https://y.org/{each("\u{a0}", "\u{3000}")}a"))
+}
+
+test "a scheme may be unknown, or have another before it" {
+  title = each("chrome-extension://abc/a", "view-source:http://y.org/", "://y.org/")
+  expect not has_real_title(titled("https://x.org/", title))
+}
+
+test "a backslash ends a link's host" {
+  address = `https://x.org\me@y.org/`
+  expect not has_real_title(titled(address, "x.org/pie"))
+  expect has_real_title(titled(address, "y.org/pie"))
+}
+
 test "an address with no host gives no title the look of one" {
   expect has_real_title(titled(each("file:///pie", "about:blank", "javascript:go()"), "/r/pie"))
 }
