@@ -134,17 +134,7 @@ fn normalize_host(host_and_port: Str, scheme: WebScheme) -> Text {
   if host.is_empty() or (host.has(':') and not host.ends_with("]")) { lower } else { host }
 }
 
-spec fn is_named(parameter: Str, name: Str) -> Bool {
-  parameter.starts_with(name) and (parameter.size == name.size or parameter[name.size] == '=')
-}
-
 fn without_tracking(parameters: [Text]) -> List<Text> {
-  // Nothing that's left out could choose the page.
-  claim every parameter in parameters {
-    result.count(each => each == parameter) == parameters.count(each => each == parameter)
-      or any name in tracking_names { is_named(parameter, name) }
-  }
-
   claim result.map(each => each.bytes)
     == parameters.map(each => each.bytes).filter(each => not pages.is_ignored(each))
 

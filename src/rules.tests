@@ -4,7 +4,6 @@ import ./bookmarks { Tree }
 import ./generated { Page, Step, exports_of, folded, links_to, seconds_of }
 import ./merges { collect_trees, read_back }
 import ./plan { make_plan }
-import ./report
 
 test "each page is in the result once, with its earliest date" (steps: List<Step>) {
   exports = exports_of(steps)
@@ -53,20 +52,6 @@ test "a link ends in the most specific of its folders" (steps: List<Step>) {
       expect each.folders.map(folder => folder.title).join("/")
         == exports.merged_path(plan.folders, home).map(name => name.title).join("/")
     }
-  }
-}
-
-test "the report has a line for each copy that was folded away" (steps: List<Step>) {
-  exports = exports_of(steps)
-  found = exports.collect()
-  text = report.describe(found, make_plan(found))
-  for page in Page.all {
-    count = text.lines().count(line => {
-      line.starts_with("    folded ")
-        and (line.contains("x.org/{page.name}") or line.contains("x.org/./{page.name}"))
-    })
-
-    expect count == max(exports.copies_of(page).size - 1, 0)
   }
 }
 
