@@ -1,10 +1,11 @@
 // With --keep-first, the first export's links stay as it has them.
+import ./choices { Choice }
 import ./collection { Collection }
 import ./folders { Folders, merge_folders }
 import ./folding
 import ./homes { Rank, rank_folders }
-import ./plan { Choice, are_same_links, avoids_trash, is_from_its_copies, prefers_first_export }
 import ./roles { role_of }
+import ./rules { are_same_links, avoids_trash, is_from_its_copies, prefers_first_export }
 import ./titles
 
 // One of the first export's folders, as a place for a link to stay. The lowest is the best, but any

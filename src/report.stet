@@ -2,9 +2,10 @@
 import printf
 import time
 import ./bookmarks { Link, feed_attribute, keyword_attribute }
+import ./choices { Choice }
 import ./collection { Collection, top_level }
 import ./folding
-import ./plan { Choice, Plan, make_plan }
+import ./plan { Plan, make_plan }
 
 pub fn describe(found: Collection, plan: Plan) -> Text {
   lines = [summary(found, plan)]

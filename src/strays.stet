@@ -1,8 +1,8 @@
 // A folder that grew after it was renamed isn't paired, so its old name would come back for a stray
 // link or two. With --keep-first, those follow the rest of its links.
+import ./choices { Choice }
 import ./collection { Collection, top_level }
 import ./folders { Folders }
-import ./plan { Choice }
 import ./roles { role_of }
 
 // Added links that go to another merged folder than their home.
