@@ -31,8 +31,9 @@ pub fn Collection.new() -> Collection {
 
 // The first export's folders and links. Each folder has the same index as here.
 pub fn Collection.first_export(self) -> Collection {
+  end = @folders.find_where(each => not each.origin.is_first_export()) else @folders.size
   Collection {
-    folders: @folders.filter(each => each.origin.is_first_export()),
+    folders: copy @folders[..end],
     links: @links.filter(each => each.origin.is_first_export()),
   }
 }

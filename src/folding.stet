@@ -1,6 +1,5 @@
 // Folds the copies of a link, or of a folder, into one.
 import ./bookmarks { Date, Details, Link, feed_attribute, keyword_attribute }
-import ./titles
 
 // Any date at all counts as earlier than none.
 pub spec fn is_no_later(date: Date?, other: Date?) -> Bool {
@@ -8,21 +7,21 @@ pub spec fn is_no_later(date: Date?, other: Date?) -> Bool {
 }
 
 // The address is always one that an export has, since a site may need its exact spelling.
-pub fn fold_links(copies: [Link]) -> Link {
+pub fn fold_links(copies: [Link], title: Str) -> Link {
   require not copies.is_empty()
   claim any each in copies { each.address == result.address }
   claim every each in copies { is_no_later(result.details.added, each.details.added) }
   claim any each in copies { each.details.added == result.details.added }
-  claim any each in copies { each.details.title == result.details.title }
+  claim result.details.title == title
 
   cleanest = copies.first_where(link => not link.address.is_tracked) else copies[0]
-  var details = fold_details(copies.map(link => link.details), titles.most_useful(copies))
+  var details = fold_details(copies.map(link => link.details), title)
   choose_feed(edit details, copies)
   with_first_search(Link { address: cleanest.address, details }, copies)
 }
 
-// A live bookmark's title names its feed, so the feed has to be chosen again if the title changes.
-pub fn choose_feed(edit details: Details, copies: [Link]) {
+// A live bookmark's title names its feed.
+fn choose_feed(edit details: Details, copies: [Link]) {
   [first, ..] = all_values(copies, feed_attribute) else return
   titled = copies.filter(each => each.details.title == details.title)
   details.attributes[feed_attribute] = all_values(titled, feed_attribute).first() else first

@@ -1,9 +1,13 @@
 import ./merges { collect_html }
 import ./plan { make_plan }
 import ./sketches { link, list_of }
+import ./titles { most_useful }
 import ./writer { write_tree }
 
-fn fold(words: Str) -> Link { fold_links(words.words().map(word => link(word))) }
+fn fold(words: Str) -> Link {
+  copies = words.words().map(word => link(word))
+  fold_links(copies, most_useful(copies))
+}
 
 test "the date, the title and the spelling may each come from a different copy" {
   expect fold("a?gclid=1@100|A a@300 a?fbclid=2@200|Apples") == link("a@100|Apples")

@@ -1,5 +1,6 @@
 import server/scenarios { CommandResult, read_file, run_command, write_file }
 import ./bookmarks { Item, Tree }
+import ./folders { merge_folders }
 import ./generated { Page, Step, exports_of, first_steps, folded, page_of, seconds_of }
 import ./main { with_program }
 import ./merges { collect, collect_trees, kept, placed_items, read_back }

@@ -5,7 +5,6 @@ import ./choosing { choose_all }
 import ./collection { Collection }
 import ./folders { Folders, merge_folders }
 import ./homes { rank_folders }
-import ./keeping
 import ./layout { lay_out, needed_folders }
 import ./rules {
   are_complete, avoids_trash, has_followed, has_page_once, is_faithful, is_from_its_copies,
@@ -56,11 +55,9 @@ pub fn make_plan(found: Collection, keep_first: Bool = false, sort: Bool = false
   }
 
   folders = merge_folders(found)
-  var choices = choose_all(found.links, folders, rank_folders(found, folders))
-  prove every choice in choices { avoids_trash(choice, found, folders, false) }
+  var choices = choose_all(found, folders, rank_folders(found, folders), keep_first)
   var moves = List<Move>()
   if keep_first {
-    keeping.keep_in_place(edit choices, found, folders)
     moves = strays.find_moves(found, folders, choices)
     strays.follow(edit choices, moves)
   }

@@ -81,15 +81,6 @@ pub spec fn avoids_trash(
   }
 }
 
-// The choices are about the same copies, and have the same addresses and dates.
-pub spec fn are_same_links(choices: [Choice], others: [Choice]) -> Bool {
-  choices.size == others.size and every at in 0..choices.size {
-    identical(choices[at].copies, others[at].copies)
-      and choices[at].link.address == others[at].link.address
-      and choices[at].link.details.added == others[at].link.details.added
-  }
-}
-
 // The tree has one link to this link's page, whose date is no later. This goes by the addresses as
 // they were written, so it doesn't trust their keys.
 pub spec fn has_page_once(entries: [Entry], link: Link) -> Bool {
