@@ -1,5 +1,6 @@
 // A tree of folders and links.
 import ./addresses { Address }
+import ./attributes { Attribute }
 
 // Seconds since 1970. Browsers write 0 for a date that they don't know.
 pub const max_date = 99_999_999_999
@@ -10,29 +11,10 @@ pub data Details {
   title: Text,
   added: Date? = none,
   description: Text = "",
-  attributes: Map<Text, Text> = Map(),  // Everything else, such as its icon and its tags.
+  attributes: List<Attribute> = [],  // Everything else, such as its icon and its tags.
 }
 
-pub const keyword_attribute = "shortcuturl"
-pub const feed_attribute = "feedurl"
-
-pub data Link {
-  address: Address,
-  details: Details,
-  repeats: List<Attribute> = [],  // Any that its tag gives again, after those in its details.
-}
-
-pub data Attribute { name: Text, value: Text }
-
-// Each value that its tag gives an attribute, in order, unless it's empty.
-pub fn Link.values_of(self, name: Str) -> List<Text> {
-  var values: List<Text> = [@details.attributes.get(name) else ""]
-  for each in @repeats {
-    if each.name == name { values.push(each.value) }
-  }
-
-  values.filter(value => not value.is_empty())
-}
+pub data Link { address: Address, details: Details }
 
 pub type Item = folder(Details) | link(Link)
 

@@ -1,5 +1,6 @@
 // A live bookmark keeps the feed that goes with its title. Its other feeds are reported.
 import server/scenarios { CommandResult, run_command, write_file }
+import ./attributes { value_of }
 import ./bookmarks { Details }
 import ./generated { Title }
 import ./main { saved_tree, with_program }
@@ -48,7 +49,7 @@ test "a link is saved with its title's feed, and every other feed is reported, o
   for _, copies in exports.flatten().group_by(each => each.is_news) {
     site = copies[0].site()
     titled = copies.filter(each => each.title.text == saved[site].title)
-    kept = saved[site].attributes.get("feedurl") else ""
+    kept = value_of(saved[site].attributes, :feedurl)
     expect kept == ((feeds_in(titled) + feeds_in(copies)).first() else "")
 
     for feed in feeds_in(copies) {

@@ -1,5 +1,6 @@
 // Folds the copies of a link, or of a folder, into one.
-import ./bookmarks { Date, Details, Link, feed_attribute, keyword_attribute }
+import ./attributes { Attribute, Known, value_of, values_of }
+import ./bookmarks { Date, Details, Link }
 
 // Any date at all counts as earlier than none.
 pub spec fn is_no_later(date: Date?, other: Date?) -> Bool {
@@ -14,54 +15,58 @@ pub fn fold_links(copies: [Link], title: Str) -> Link {
   claim any each in copies { each.details.added == result.details.added }
   claim result.details.title == title
 
-  cleanest = copies.first_where(link => not link.address.is_tracked) else copies[0]
-  var details = fold_details(copies.map(link => link.details), title)
-  choose_feed(edit details, copies)
-  with_first_search(Link { address: cleanest.address, details }, copies)
+  searches = searches_among(copies)
+  spelling = searches.first_where(link => has_slot(link))
+    else copies.first_where(link => not link.address.is_tracked)
+    else copies[0]
+
+  usual = fold_details(copies.map(link => link.details), title)
+  attributes = usual.attributes.filter_map(each => link_attribute(each, copies, searches, title))
+  Link { address: spelling.address, details: Details { ..usual, attributes } }
 }
 
-// A live bookmark's title names its feed.
-fn choose_feed(edit details: Details, copies: [Link]) {
-  [first, ..] = all_values(copies, feed_attribute) else return
-  titled = copies.filter(each => each.details.title == details.title)
-  details.attributes[feed_attribute] = all_values(titled, feed_attribute).first() else first
+// The copies that have the keyword that's kept. It only works with what they have: a slot in the
+// address for the words that are typed, or a form to post them in.
+fn searches_among(copies: [Link]) -> List<Link> {
+  [keyword, ..] = all_values(copies, :shortcuturl) else return []
+  copies.filter(link => values_of(link.details.attributes, :shortcuturl).has(keyword))
 }
 
-// A keyword only works with what its own copies have: a slot in the address for the words that are
-// typed, or a form to post them in.
-fn with_first_search(take link: Link, copies: [Link]) -> Link {
-  [keyword, ..] = all_values(copies, keyword_attribute) else return link
-  link.details.attributes[keyword_attribute] = keyword
-
-  searches = copies.filter(each => each.values_of(keyword_attribute).has(keyword))
-  if searches.first_where(each => has_slot(each)) is some(search) { link.address = search.address }
-
-  if all_values(searches, form_attribute) is [form, ..] {
-    link.details.attributes[form_attribute] = form
-  } else {
-    link.details.attributes.retain((name, _) => name != form_attribute)
+// The attribute that a link saves, given the one that a folder would, or none to leave it out. The
+// three that have rules here also take a value that a tag gives second.
+fn link_attribute(usual: Attribute, copies: [Link], searches: [Link], title: Str) -> Attribute? {
+  (name, usual_value) = usual
+  value: Text = match Known.from_name(name) {
+    some(:shortcuturl) => first_value(copies, :shortcuturl) else ""
+    some(:post_data) if not searches.is_empty() => try first_value(searches, :post_data)
+    some(:feedurl) => {
+      // A live bookmark's title names its feed.
+      titled = copies.filter(link => link.details.title == title)
+      first_value(titled, :feedurl) else first_value(copies, :feedurl) else ""
+    }
+    else => usual_value
   }
 
-  link
+  (name, value)
 }
-
-const form_attribute = "post_data"
 
 fn has_slot(link: Link) -> Bool {
   link.address.written.contains("%s") or link.address.written.contains("%S")
 }
 
-// Each different value that the copies give an attribute, in order.
-pub fn all_values(copies: [Link], name: Str) -> List<Text> {
-  Set.of(copies.flat_map(link => link.values_of(name))).keys()
+// Each different value that the copies give an attribute, in order, unless it's empty.
+pub fn all_values(copies: [Link], known: Known) -> List<Text> {
+  Set.of(copies.flat_map(link => values_of(link.details.attributes, known))).keys()
 }
+
+fn first_value(copies: [Link], known: Known) -> Text? { all_values(copies, known).first() }
 
 pub fn fold_details(copies: [Details], title: Str) -> Details {
   Details {
     title,
     added: earliest_date(copies),
     description: all_descriptions(copies),
-    attributes: all_attributes(copies),
+    attributes: usual_attributes(copies),
   }
 }
 
@@ -81,21 +86,31 @@ fn all_descriptions(copies: [Details]) -> Text {
   texts.filter(text => joined.count(text) == 1).map(text => copy text.trim()).join("\n")
 }
 
-// Tags are pooled. Any other attribute keeps its first value that isn't empty.
-fn all_attributes(copies: [Details]) -> Map<Text, Text> {
-  var attributes = Map<Text, Text>(), tags = Set<Text>()
+// Each name once, in the order that they were read. Tags are pooled, and any other attribute has
+// its first value that isn't empty. Only the first that each copy gives counts.
+fn usual_attributes(copies: [Details]) -> List<Attribute> {
+  var values = Map<Str, Str>()
   for details in copies {
-    for name, value in details.attributes {
-      edit kept = attributes.get_or_insert(name, "")
-      if kept.is_empty() { kept = value }
+    var seen = Set<Str>()
+    for (name, value) in details.attributes {
+      edit kept = values.get_or_insert(name, "")
+      if seen.add(name) and kept.is_empty() { kept = value }
     }
+  }
 
-    for tag in (details.attributes.get("tags") else "").split(',') {
+  tags = all_tags(copies)
+  values.map((name, value) => {
+    (Text(name), Text(if name == Known.tags.name and not tags.is_empty() { tags } else { value }))
+  })
+}
+
+fn all_tags(copies: [Details]) -> Text {
+  var tags = Set<Text>()
+  for details in copies {
+    for tag in value_of(details.attributes, :tags).split(',') {
       if not tag.is_blank() { tags.add(tag.trim()) }
     }
   }
 
-  if not tags.is_empty() { attributes["tags"] = tags.keys().join(",") }
-
-  attributes
+  tags.keys().join(",")
 }

@@ -22,8 +22,8 @@ test "an address is never rewritten, even if every copy is tracked" {
   expect fold("a?gclid=1 a?gclid=2") == link("a?gclid=1")
 }
 
-fn noted(description: Str, attributes: List<(Text, Text)>) -> Details {
-  Details { title: "", description, attributes: Map.of_pairs(attributes) }
+fn noted(description: Str, attributes: List<Attribute>) -> Details {
+  Details { title: "", description, attributes }
 }
 
 test "descriptions and tags are pooled, and other attributes keep their first value" {

@@ -3,7 +3,8 @@
 // The format never closes its DT, DD and P tags, and browsers disagree on where they go. So only DL
 // sets the nesting: a list belongs to the folder heading just before it, if there is one.
 import ./addresses { Address }
-import ./bookmarks { Attribute, Date, Details, Entry, Item, Link, Tree }
+import ./attributes { Known, value_of }
+import ./bookmarks { Date, Details, Entry, Item, Link, Tree }
 import ./descriptions
 import ./tokens { Tag, Token, Tokenizer }
 
@@ -15,13 +16,20 @@ pub data MissedLinks {}
 // What the merge mustn't lose of a link.
 pub spec data Sighting { address: [u8], added: Int? }
 
+// The first value counts. This and the names below are kept apart from attributes.stet, so that a
+// slip there can't change both the code and its claim.
+spec fn first_given(tag: Tag, name: Str) -> Str {
+  at = tag.attributes.find_where(each => each.0 == name) else return ""
+  tag.attributes[at].1
+}
+
 // Every anchor that has an address is a link, wherever it stands.
 pub spec fn sighting_in(token: Token) -> Sighting? {
   :start(tag) = token else return none
-  site = (tag.attributes.get("href") else "").trim()
-  address = if site.is_empty() { (tag.attributes.get("feedurl") else "").trim() } else { site }
+  site = first_given(tag, "href").trim()
+  address = if site.is_empty() { first_given(tag, "feedurl").trim() } else { site }
   if tag.name != "a" or address.is_empty() { return none }
-  Sighting { address, added: parse_date(tag.attributes.get("add_date") else "") }
+  Sighting { address, added: parse_date(first_given(tag, "add_date")) }
 }
 
 pub spec fn sightings_in(entries: [Entry]) -> [Sighting] {
@@ -90,7 +98,7 @@ fn anchors_in(token: Token) -> Int {
   :start(tag) = token else return 0
   if tag.name != "a" { return 0 }
 
-  href = tag.attributes.get("href") else ""
+  href = value_of(tag.attributes, :href)
   scheme = href.cut(':').0.lower_ascii()
   if scheme == "javascript" or scheme == "data" { 1 + count_anchors(href) } else { 1 }
 }
@@ -142,7 +150,6 @@ fn marks_an_export(token: Token) -> Bool {
 type Draft {
   address: Address?,
   details: Details,
-  repeats: List<Attribute> = [],
   is_title_open: Bool = true,
   has_row_ended: Bool = false,  // A folder may still get its list, but any more text is another's.
 }
@@ -175,7 +182,7 @@ fn Builder.start_tag(edit self, tag: Tag, is_in_description: Bool) {
     "a" => {
       address = address_of(tag) else return
       @finish_item()
-      @draft = Draft { address, details: details_of(tag), repeats: repeats_in(tag) }
+      @draft = Draft { address, details: details_of(tag) }
     }
     "dl" => {
       follows_heading = @draft is some(draft) and draft.address is none
@@ -232,7 +239,7 @@ fn Builder.finish_item(edit self) {
   }
 
   item: Item = if draft.address is some(address) {
-    :link(Link { address, details, repeats: draft.repeats })
+    :link(Link { address, details })
   } else {
     :folder(details)
   }
@@ -242,8 +249,8 @@ fn Builder.finish_item(edit self) {
 
 // A live bookmark may only have the address of its feed.
 fn address_of(anchor: Tag) -> Address? {
-  for name in ["href", "feedurl"] {
-    written = (anchor.attributes.get(name) else "").trim()
+  for known in [Known.href, :feedurl] {
+    written = value_of(anchor.attributes, known).trim()
     if not written.is_empty() { return Address(written) }
   }
 
@@ -253,23 +260,16 @@ fn address_of(anchor: Tag) -> Address? {
 fn details_of(tag: Tag) -> Details {
   Details {
     title: "",
-    added: parse_date(tag.attributes.get("add_date") else ""),
-    attributes: tag.attributes.filter((name, _) => is_other_attribute(name)),
+    added: parse_date(value_of(tag.attributes, :add_date)),
+    attributes: tag.attributes.filter(((name, _)) => is_other_attribute(name)),
   }
 }
 
-fn repeats_in(anchor: Tag) -> List<Attribute> {
-  var repeats = List<Attribute>()
-  for key, value in anchor.attributes {
-    if key.cut(' ') is (name, some(_)) { repeats.push(Attribute { name, value }) }
-  }
-
-  repeats
-}
-
+// The address and the date have fields of their own. A name with any other character, such as
+// "o:dd", is dropped.
 fn is_other_attribute(name: Str) -> Bool {
-  name != "href"
-    and name != "add_date"
+  name != Known.href.name
+    and name != Known.add_date.name
     and name.bytes.all(b => b is 'a'..='z' | '0'..='9' | '_' | '-')
 }
 

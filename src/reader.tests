@@ -1,4 +1,5 @@
 import server/scenarios { CommandResult, run_command, write_file }
+import ./attributes { Attribute }
 import ./main { with_program }
 import ./sketches { list_of, sketch }
 
@@ -24,14 +25,14 @@ test "an export's names, dates, descriptions and attributes are read" {
     title: "Bookmarks Toolbar",
     added: 10,
     description: "Shown on top",
-    attributes: Map.of_pairs([("personal_toolbar_folder", "true")]),
+    attributes: [("personal_toolbar_folder", "true")],
   }
 
   details = Details {
     title: "Fish & chips",
     added: 20,
     description: "Line one\nline two\nstray",
-    attributes: Map.of_pairs([("tags", "x,y")]),
+    attributes: [("tags", "x,y")],
   }
 
   expect read_tree(firefox).entries == [
@@ -99,7 +100,7 @@ test "only a bookmarklet may have a link's tag in its address" {
   address = each("javascript:write('<a href=x>')", "Data:text/html,<A HREF=x>")
   expect sketch(read_tree("<DL><A HREF=\"{address}\"><abbr>").entries) == address
 
-  attributes = Map<Text, Text>.of_pairs([("href", "a><A HREF=b>")])
+  attributes: List<Attribute> = [("href", "a><A HREF=b>")]
   tokens: List<Token> = [:doctype("netscape-bookmark-file"), :start(Tag { name: "a", attributes })]
   Tokenizer.tokenize.answer_next(tokens)
   expect read_tree(`<A HREF="a><A HREF=b>">`) fails MissedLinks {}

@@ -1,7 +1,8 @@
 // Tells the user what the merge did.
 import printf
 import time
-import ./bookmarks { Link, feed_attribute, keyword_attribute }
+import ./attributes { Known, value_of }
+import ./bookmarks { Link }
 import ./choices { Choice }
 import ./collection { Collection, top_level }
 import ./folding
@@ -14,11 +15,8 @@ pub fn describe(found: Collection, plan: Plan) -> Text {
     + section("Folders whose links followed the rest", followed_folders(plan))
     + section("Folders left out because everything in them moved", emptied_folders(plan))
     + section("Links added", added_links(plan))
-    + section(
-      "Keywords dropped",
-      plan.choices.flat_map(choice => dropped(choice, keyword_attribute)),
-    )
-    + section("Feeds dropped", plan.choices.flat_map(choice => dropped(choice, feed_attribute)))
+    + section("Keywords dropped", plan.choices.flat_map(choice => dropped(choice, :shortcuturl)))
+    + section("Feeds dropped", plan.choices.flat_map(choice => dropped(choice, :feedurl)))
     + section("Duplicates", plan.choices.flat_map(choice => duplicates(found, plan, choice)))
 
   // Titles come from web pages, so they mustn't be able to control a terminal or forge a line.
@@ -95,8 +93,10 @@ fn added_links(plan: Plan) -> List<Text> {
 }
 
 // A line for each value of an attribute that the link's copies had, but for the one that's saved.
-fn dropped(choice: Choice, attribute: Str) -> List<Text> {
-  kept = choice.link.details.attributes.get(attribute) else return []
+fn dropped(choice: Choice, attribute: Known) -> List<Text> {
+  kept = value_of(choice.link.details.attributes, attribute)
+  if kept.is_empty() { return [] }  // None of the copies gave it a value.
+
   folding.all_values(choice.copies.map(each => each.link), attribute)
     .filter(value => value != kept)
     .map(lost => "{choice.link.address.written} keeps \"{kept}\" and loses \"{lost}\"")

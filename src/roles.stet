@@ -1,5 +1,6 @@
 // Tells the folders that a person chose for a subject from those that hold anything at all.
 import unicode
+import ./attributes { value_of }
 import ./bookmarks { Details }
 
 pub type Role =
@@ -15,8 +16,8 @@ const catch_all_names: List<Text> = [
 ]
 
 pub fn role_of(folder: Details) -> Role {
-  if folder.attributes.get("personal_toolbar_folder") == "true" { return :toolbar }
-  if folder.attributes.get("unfiled_bookmarks_folder") == "true" { return :unfiled }
+  if value_of(folder.attributes, :personal_toolbar_folder) == "true" { return :toolbar }
+  if value_of(folder.attributes, :unfiled_bookmarks_folder) == "true" { return :unfiled }
 
   name = unicode.name_key(folder.title)
   if catch_all_names.has(name) or is_import(name) { :catch_all } else { :subject }
@@ -38,9 +39,7 @@ expect role_of(Details { title: each("Recipes", "Imported cheese", "Other people
 
 expect role_of(Details {
   title: "Recipes",
-  attributes: Map.of_pairs([
-    (each("personal_toolbar_folder", "unfiled_bookmarks_folder"), each("false", "")),
-  ]),
+  attributes: [(each("personal_toolbar_folder", "unfiled_bookmarks_folder"), each("false", ""))],
 }) == :subject
 
 expect is_trash(Details { title: each("Trash", "TRASH", "trash") })

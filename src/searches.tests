@@ -1,6 +1,7 @@
 // A link keeps one keyword, with the address and the form that it searches with. Its other keywords
 // are reported.
 import server/scenarios { CommandResult, run_command, write_file }
+import ./attributes { value_of }
 import ./bookmarks { Entry, Link }
 import ./generated { Page }
 import ./main { saved_tree, with_program }
@@ -50,7 +51,7 @@ test "the keyword that's kept searches as it did in the copies that had it" (
 ) {
   saved = saved_link(copies.map(each => each.html(site)), keep_first)
   keyword = copies.flat_map(each => each.keywords.filter_map(word => word)).first()
-  expect (saved.details.attributes.get("shortcuturl") else "") == (keyword?.name else "")
+  expect value_of(saved.details.attributes, :shortcuturl) == (keyword?.name else "")
 
   owners = copies.filter(each => keyword is not none and each.keywords.has(keyword))
   spelling = owners.first_where(each => each.has_slot)
@@ -60,7 +61,7 @@ test "the keyword that's kept searches as it did in the copies that had it" (
 
   givers = if keyword is none { copies[..] } else { owners[..] }
   form = givers.filter(each => each.has_form).filter_map(each => each.form).first()
-  expect (saved.details.attributes.get("post_data") else "") == (form?.name else "")
+  expect value_of(saved.details.attributes, :post_data) == (form?.name else "")
 }
 
 table Keyword | text: Str {
@@ -94,7 +95,7 @@ test "every keyword is either saved or reported, once" (exports: List<List<Short
     expect plan.entries.any(entry => {
       entry.item is :link(link)
         and link.address.written == address
-        and link.details.attributes.get("shortcuturl") == kept.text
+        and value_of(link.details.attributes, :shortcuturl) == kept.text
     })
 
     for lost in keywords[1..] {

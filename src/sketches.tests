@@ -44,8 +44,11 @@ pub fn tree(text: Str) -> List<Entry> {
 // A star before a folder's name marks it as the toolbar, and a tilde as the one for unfiled links.
 fn folder(word: Str) -> Details {
   var details = Details { title: word.trim_prefix("*").trim_prefix("~").replace("_", " ") }
-  if word.starts_with("*") { details.attributes["personal_toolbar_folder"] = "true" }
-  if word.starts_with("~") { details.attributes["unfiled_bookmarks_folder"] = "true" }
+  if word.starts_with("*") { details.attributes.push(("personal_toolbar_folder", "true")) }
+  if word.starts_with("~") {
+    details.attributes.push(("unfiled_bookmarks_folder", "true"))
+  }
+
   details
 }
 

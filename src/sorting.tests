@@ -90,7 +90,7 @@ fn nodes_of(steps: [Step], edit at: Int, is_top: Bool = false) -> List<Node> {
       :open(title) | :open_toolbar(title) => {
         is_toolbar = step is :open_toolbar(_)
         var details = Details { title: title.text, description: "{at}" }
-        if is_toolbar { details.attributes["personal_toolbar_folder"] = "true" }
+        if is_toolbar { details.attributes.push(("personal_toolbar_folder", "true")) }
         children = nodes_of(steps, edit at)
         nodes.push(Node { item: :folder(details), title, is_toolbar, children })
       }

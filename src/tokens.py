@@ -153,16 +153,17 @@ class Collector(HTMLParser):
         if "<" in tag or strands_an_address(tag, attrs):
             raise self.broken_tag()
 
-        attributes = {}
+        attributes = []
         for name, value in attrs:
             if NEEDS_QUOTES.search(name):
                 raise self.broken_tag()
             if value and ("<" in value or '"' in value or "'" in value):
                 self.check_value(name, value)
-            key = f"{name} {len(attributes)}" if name in attributes else name
-            attributes[key] = decode_attribute(value or "")
-        self.tokens.append(Token.start(Tag(tag, attributes)))
-        self.is_in_empty_anchor = tag == "a" and not attributes.get("href")
+            attributes.append((name, decode_attribute(value or "")))
+
+        # The garbage collector stops looking at a tuple of strings, but would revisit every list.
+        self.tokens.append(Token.start(Tag(tag, tuple(attributes))))
+        self.is_in_empty_anchor = tag == "a" and not dict(attributes).get("href")
 
     def handle_endtag(self, tag):
         self.is_in_empty_anchor = False

@@ -1,10 +1,10 @@
 // Decodes HTML and splits it into tags and text with Python's html.parser. tokens.py answers the
 // port.
 import glue
+import ./attributes { Attribute }
 
-// The names of tags and attributes are in lower case, and character references are decoded. If
-// an attribute is given again, that value's key has a space and its position, as in "id 2".
-pub data Tag { name: Text, attributes: Map<Text, Text> }
+// The names of tags and attributes are in lower case, and character references are decoded.
+pub data Tag { name: Text, attributes: List<Attribute> }
 
 pub type Token = doctype(Text) | start(Tag) | end(Text) | text(Text)
 

@@ -1,12 +1,10 @@
-fn start(name: Str, attributes: List<(Text, Text)> = []) -> Token {
-  :start(Tag { name, attributes: Map.of_pairs(attributes) })
-}
+fn start(name: Str, attributes: List<Attribute> = []) -> Token { :start(Tag { name, attributes }) }
 
 test "tags, attributes and text are split apart" {
   expect Tokenizer.tokenize(`<!DOCTYPE x><!-- <b> --><A HREF='u' ID=v Id=w FOLDED>Q &amp; A</A>`)
     == [
       :doctype("DOCTYPE x"),
-      start("a", [("href", "u"), ("id", "v"), ("id 2", "w"), ("folded", "")]),
+      start("a", [("href", "u"), ("id", "v"), ("id", "w"), ("folded", "")]),
       :text("Q & A"),
       :end("a"),
     ]

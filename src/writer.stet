@@ -44,7 +44,7 @@ fn close_folders(edit out: Text, from: Int, to: Int) {
 fn add_item(edit out: Text, margin: Str, tag: Str, href: Str, details: Details) {
   out.add("{margin}<DT><{tag}{href}")
   if details.added is some(date) { out.add(" ADD_DATE=\"{date}\"") }
-  for name, value in details.attributes { out.add(" {name.upper_ascii()}=\"{escape(value)}\"") }
+  for (name, value) in details.attributes { out.add(" {name.upper_ascii()}=\"{escape(value)}\"") }
   out.add(">{escape(details.title)}</{tag}>\n")
   if not details.description.is_empty() { out.add("{margin}<DD>{escape(details.description)}\n") }
 }

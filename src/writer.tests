@@ -26,7 +26,7 @@ fn details_with(text: Str, added: Date?) -> Details {
     title: "a{text}z".words().list().join(" "),
     added,
     description: "a{text.replace("\r", "")}z",
-    attributes: Map.of_pairs([("tags", copy text)]),
+    attributes: [("tags", text)],
   }
 }
 
