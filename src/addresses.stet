@@ -2,6 +2,7 @@
 import url
 import ./escapes { normalize_escapes }
 import ./pages
+import ./splitting
 
 pub type Address {
   pub readonly written: Text,     // The address as an export has it.
@@ -25,24 +26,27 @@ table WebScheme | default_port: Str {
 pub fn Address.new(written: Str) -> Address {
   claim result.written == written
 
+  if web_page(written) is some(page) {
+    return Address { written, key: page.key(), is_tracked: page.is_tracked }
+  }
+
   // In any other address, such as a file's name, "?" and "%" may mean anything, so it has to match
   // exactly.
-  web_address(written)
-    else bookmarklet(written)
-    else Address { written, key: written, is_tracked: false }
+  bookmarklet(written) else Address { written, key: written, is_tracked: false }
 }
 
 // Two web addresses look alike if these are equal, though they may be different pages. It's the key
-// without its scheme, one leading "www." and one final slash. Any other address has none.
+// under one scheme, without one leading "www." and one final slash. Any other address has none.
 pub fn Address.look(self) -> Text? {
-  if web_address(@written) is none { return none }
+  page = try web_page(@written)
+  alike = WebPage {
+    ..page,
+    scheme: :http,
+    host: page.host.trim_prefix("www."),
+    path: "/{page.path[1..].trim_suffix("/")}",
+  }
 
-  location = @key.cut('#').0.cut('?').0
-  after_scheme = location.cut_text("://").1 else panic("a web address's key has a scheme")
-  (authority, path) = after_scheme.cut('/')
-  host_start = (authority.find_last('@') else -1) + 1
-  site = authority[..host_start] + authority[host_start..].trim_prefix("www.")
-  "{site}/{(path else "").trim_suffix("/")}{@key[location.size..]}"
+  alike.key()
 }
 
 fn bookmarklet(written: Str) -> Address? {
@@ -57,43 +61,61 @@ fn bookmarklet(written: Str) -> Address? {
   Address { written, key: "javascript:{code.percent_encode()}", is_tracked: false }
 }
 
-fn web_address(written: Str) -> Address? {
-  claim (result is none) == (pages.parts_of(written) is none)
-  claim if result is some(address) { address.written == written }
-
-  (scheme_name, after_colon) = written.cut(':')
-  scheme = try WebScheme.from_name(scheme_name.lower_ascii())
-  (page, fragment) = (try (try after_colon).strip_prefix("//")).cut('#')
-  (location, query) = page.cut('?')
-  (authority, path) = location.cut('/')
-
-  // A browser repairs these, and may then find another host or other segments than we would.
-  if authority.is_empty() or location.bytes.any(b => b is '\\' | '\t' | '\n' | '\r') { return none }
-
-  parameters = normalize_parameters(query)
-  kept = without_tracking(parameters)
-  key = join_key(
-    scheme,
-    normalize_authority(authority, scheme),
-    normalize_path(path),
-    kept,
-    fragment,
-  )
-  Address { written, key, is_tracked: kept.size < parameters.size }
+// A web address without its differences of spelling, or its tracking parameters.
+data WebPage {
+  scheme: WebScheme,
+  user: Text,  // It ends with its "@", unless it's empty.
+  host: Text,  // It has the port, unless that's the default.
+  path: Text,
+  parameters: List<Text>,
+  fragment: Text?,
+  is_tracked: Bool,
 }
 
-fn join_key(scheme: WebScheme, site: Str, path: Str, parameters: [Text], fragment: Str?) -> Text {
-  claim result.bytes == pages.joined(pages.Page {
-    is_secure: scheme is :https,
-    site,
-    path,
-    parameters: parameters.map(each => each.bytes),
-    fragment: if fragment is some(text) { some(escapes.normalized(text)) } else { none },
-  })
+spec fn WebPage.as_spec(self) -> pages.Page {
+  pages.Page {
+    is_secure: @scheme is :https,
+    site: @user.bytes + @host.bytes,
+    path: @path,
+    parameters: @parameters.map(each => each.bytes),
+    fragment: if @fragment is some(text) { some(text.bytes) } else { none },
+  }
+}
 
-  var key = "{scheme.name}://{site}{path}"
-  if not parameters.is_empty() { key.add("?{parameters.join("&")}") }
-  if fragment is some(text) { key.add("#{normalize_escapes(text)}") }
+fn web_page(written: Str) -> WebPage? {
+  claim (result is none) == (pages.parts_of(written) is none)
+  claim if result is some(page) { pages.page_of(written) == some(page.as_spec()) }
+
+  parts = try splitting.split(written)
+  scheme = try WebScheme.from_name(parts.scheme.lower_ascii())
+
+  // A browser repairs these, and may then find another host or other segments than we would.
+  if parts.authority.is_empty() or is_damaged(parts.authority) or is_damaged(parts.path else "") {
+    return none
+  }
+
+  (user, host) = splitting.cut_user(parts.authority)
+  parameters = normalize_parameters(parts.query)
+  kept = without_tracking(parameters)
+  WebPage {
+    scheme,
+    user,
+    host: normalize_host(host, scheme),
+    path: normalize_path(parts.path),
+    is_tracked: kept.size < parameters.size,
+    parameters: kept,
+    fragment: parts.fragment.map(text => normalize_escapes(text)),
+  }
+}
+
+fn is_damaged(text: Str) -> Bool { text.bytes.any(b => b is '\\' | '\t' | '\n' | '\r') }
+
+fn WebPage.key(self) -> Text {
+  claim result.bytes == pages.joined(@as_spec())
+
+  var key = "{@scheme.name}://{@user}{@host}{@path}"
+  if not @parameters.is_empty() { key.add("?{@parameters.join("&")}") }
+  if @fragment is some(text) { key.add("#{text}") }
   key
 }
 
@@ -116,14 +138,7 @@ fn normalize_parameters(query: Str?) -> List<Text> {
   text.split('&').map(parameter => normalize_escapes(parameter))
 }
 
-// The case of A to Z doesn't matter in the host, but it does in a user's name or password.
-fn normalize_authority(authority: Str, scheme: WebScheme) -> Text {
-  claim result.bytes == pages.plain_site(authority, scheme.default_port)
-
-  (user, some(host)) = authority.cut_last('@') else return normalize_host(authority, scheme)
-  "{user}@{normalize_host(host, scheme)}"
-}
-
+// The case of A to Z doesn't matter in the host, though it does in a user's name or password.
 fn normalize_host(host_and_port: Str, scheme: WebScheme) -> Text {
   claim result.bytes == pages.plain_host(host_and_port.bytes.lower_ascii(), scheme.default_port)
 

@@ -2,6 +2,7 @@
 import unicode
 import ./bookmarks { Link }
 import ./escapes { normalize_escapes }
+import ./splitting { cut_scheme }
 
 // From the most useful to the least.
 type Kind = descriptive | address | placeholder | blank
@@ -70,37 +71,16 @@ fn repeats_address(title: Str, address: Str) -> Bool {
   title.has('.') and shortened(address).starts_with(shortened(title).trim_suffix("/"))
 }
 
-fn shortened(address: Str) -> Str { (after_scheme(address) else address).trim_prefix("www.") }
+fn shortened(address: Str) -> Str { (cut_scheme(address)?.1 else address).trim_prefix("www.") }
 
 // After a redirect, the title may be another address than the link's own.
-fn is_any_address(title: Str) -> Bool { after_scheme(title) is not none and not title.has(' ') }
+fn is_any_address(title: Str) -> Bool { cut_scheme(title) is not none and not title.has(' ') }
 
 // Any other host could be a real title, as "Node.js/Express" is.
 fn is_address_without_scheme(title: Str, address: Str) -> Bool {
   if title.chars.any(c => c.is_space()) { return false }
   if title.starts_with("www.") { return true }
-  host = host_of(unicode.lower(address)) else return false
+  lower = unicode.lower(address)
+  host = splitting.split(lower)?.host() else return false
   title.starts_with("{host.trim_prefix("www.")}/")
-}
-
-const ends_authority = ascii_set(`/\?#`)
-
-// url.parse would refuse an address that has a stray % or isn't ASCII.
-fn host_of(address: Str) -> Text? {
-  rest = try after_scheme(address)
-  authority = rest[..rest.find_in(ends_authority) else rest.size]
-  site = authority.cut_last('@').1 else authority
-
-  // An IPv6 address has colons of its own, in brackets.
-  host = if site.ends_with("]") { site } else { site.cut_last(':').0 }
-  if host.is_empty() { none } else { host }
-}
-
-fn after_scheme(text: Str) -> Str? {
-  (scheme, rest) = text.cut_text("://")
-  if scheme.bytes.all(b => b is 'a'..='z' | '0'..='9' | '+' | '-' | '.' | ':') {
-    rest
-  } else {
-    none
-  }
 }
