@@ -40,6 +40,7 @@
 
 ### Titles
 - src/titles.stet lists the placeholder titles, which are in English.
+- After a scheme and `://`, only a plain space makes a title a real one. After `www.` or the link's host, a space of any kind does. A title that has a dot and is the start of the link's own address, as a browser shows it, is an address even with spaces.
 - A title that's some other address is ranked as one that repeats the link's own, since a redirect leaves such titles. A link's host, which a title may begin with, has no user or port, and is compared as it's written: "münchen.de" isn't `xn--mnchen-3ya.de`.
 
 ### Descriptions

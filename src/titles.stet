@@ -52,10 +52,14 @@ fn kind_of(link: Link) -> Kind {
     return :placeholder
   }
 
-  is_address = repeats_address(unescaped(title), unescaped(link.address.written))
-    or is_any_address(title)
-    or is_address_without_scheme(title, link.address.written)
-  if is_address { :address } else { :descriptive }
+  if is_address(title, link.address.written) { :address } else { :descriptive }
+}
+
+// The title is in lower case. It may be the link's own address, or another that a redirect left.
+fn is_address(title: Str, address: Str) -> Bool {
+  is_start_of_own_address(unescaped(title), unescaped(address))
+    or begins_with_scheme(title)
+    or begins_with_site(title, address)
 }
 
 // A browser shows an address without its escapes.
@@ -65,7 +69,8 @@ fn unescaped(text: Str) -> Text {
   unicode.lower(bytes.utf8_lossy())
 }
 
-fn repeats_address(title: Str, address: Str) -> Bool {
+// Such a title may have spaces, where the address has "%20". The site's name alone is one too.
+fn is_start_of_own_address(title: Str, address: Str) -> Bool {
   if title == address { return true }
   if not address.contains("://") { return false }
   title.has('.') and shortened(address).starts_with(shortened(title).trim_suffix("/"))
@@ -73,13 +78,16 @@ fn repeats_address(title: Str, address: Str) -> Bool {
 
 fn shortened(address: Str) -> Str { (cut_scheme(address)?.1 else address).trim_prefix("www.") }
 
-// After a redirect, the title may be another address than the link's own.
-fn is_any_address(title: Str) -> Bool { cut_scheme(title) is not none and not title.has(' ') }
+// A scheme is a strong sign of an address, so only a plain space makes this a real title.
+fn begins_with_scheme(title: Str) -> Bool { cut_scheme(title) is not none and not title.has(' ') }
 
-// Any other host could be a real title, as "Node.js/Express" is.
-fn is_address_without_scheme(title: Str, address: Str) -> Bool {
+// The site is "www." and anything, or the link's own host and a slash. Any other host could be a
+// real title, as "Node.js/Express" is. This is a weaker sign than a scheme, so a space of any kind
+// makes it a real title, such as the wide one between a site's name and Chinese words.
+fn begins_with_site(title: Str, address: Str) -> Bool {
   if title.chars.any(c => c.is_space()) { return false }
   if title.starts_with("www.") { return true }
+
   lower = unicode.lower(address)
   host = splitting.split(lower)?.host() else return false
   title.starts_with("{host.trim_prefix("www.")}/")
