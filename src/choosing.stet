@@ -26,7 +26,8 @@ pub fn choose_all(
   }
 
   claim every choice in result {
-    if choice.is_added() or not keep_first { has_best_home(choice, folders, ranks) }
+    has_best_home(choice, folders, ranks)
+      or (keep_first and any each in choice.copies { each.origin.file == 0 })
   }
 
   places: List<Place> = if keep_first { keeping.places_in(found) } else { [] }
