@@ -7,6 +7,10 @@ cp -R "$(dirname "$0")/../examples" .
 diff examples/expected/merged.html merged.html
 diff examples/expected/report.txt report.txt
 
+# README.md shows that report, indented, and then a blank line.
+awk '/^    Read / { on = 1 } /^[^ ]/ { on = 0 } on' "$(dirname "$0")/../README.md" > shown
+{ sed 's/^./    &/' report.txt; echo; } | diff - shown
+
 "$PROGRAM" examples/laptop.html examples/desktop.html --keep-first --out kept.html > kept-report.txt
 diff examples/expected/kept.html kept.html
 diff examples/expected/kept-report.txt kept-report.txt
