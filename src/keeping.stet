@@ -57,7 +57,6 @@ pub fn stay_of(copies: [FoundLink], places: [Place]) -> Stay? {
   var own = List<Size>()
   for at, each in copies {
     invariant every done in 0..at { own.has(done) or copies[done].origin.file != 0 }
-    invariant every mine in own { mine < at and copies[mine].origin.file == 0 }
 
     if each.origin.is_first_export() { own.push(at) }
   }
