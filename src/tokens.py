@@ -73,6 +73,8 @@ def decode(contents):
 
 def decode_attribute(value):
     """Decodes only whole references. Chrome doesn't escape the "&" in "?a=1&copy=2"."""
+    if "&" not in value:
+        return value
 
     def replacement(match):
         name = match.group(1)
